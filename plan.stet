@@ -6,28 +6,47 @@ pub type Stage = shield | ground | precharge | power | signals
 // What the sensing hardware reports about one stage's contact.
 pub type Event = made(Stage) | broke(Stage)
 
-pub type Step = wait | run(Stage)
+pub type Step = wait | run(Stage) | undo(Stage)
 
 const stage_count = 5
 
 type StageCount = Int where 0 <= it <= stage_count
 
-// What's known about one insertion.
-pub type Plan { made: [Bool; stage_count] = [false; stage_count], completed: StageCount = 0 }
+// What's known about one insertion. Stages complete from the first, and are undone from the last
+// that completed, so two counts say which they are.
+pub type Plan {
+  made: [Bool; stage_count] = [false; stage_count],
+  completed: StageCount = 0,
+  undone: StageCount = 0,
+  pub readonly is_stopped: Bool = false,  // Once it's set, nothing but undos are planned.
+}
+  claim @undone <= @completed
+  claim @is_stopped or @undone == 0
 
 pub fn Plan.new() -> Plan { Plan {} }
 
 pub fn Plan.is_made(self, stage: Stage) -> Bool { @made[Int(stage)] }
 
+// This stays true once the stage has been undone.
 pub fn Plan.has_completed(self, stage: Stage) -> Bool { Int(stage) < @completed }
+
+// Whether the stage has completed, and hasn't been undone.
+pub fn Plan.is_live(self, stage: Stage) -> Bool { Int(stage) < @completed - @undone }
 
 pub fn Plan.next_step(self) -> Step {
   // A stage runs exactly when its contact is made and it's the first that hasn't completed.
   claim every stage: Stage {
-    (result == :run(stage))
-      == (@is_made(stage) and not @has_completed(stage) and every earlier: Stage {
-        if Int(earlier) < Int(stage) { @has_completed(earlier) }
-      })
+    (result == :run(stage)) == (not @is_stopped and @is_made(stage) and @is_next(stage))
+  }
+
+  // After a stop, the newest stage that's still live is undone.
+  claim every stage: Stage {
+    (result == :undo(stage)) == (@is_stopped and @is_newest(stage))
+  }
+
+  if @is_stopped {
+    live = @completed - @undone
+    return if live == 0 { :wait } else { :undo(Stage.all[live - 1]) }
   }
 
   stage = Stage.all.get(@completed) else return :wait
@@ -37,13 +56,41 @@ pub fn Plan.next_step(self) -> Step {
 pub fn Plan.observe(edit self, event: Event) {
   match event {
     :made(stage) => @made[Int(stage)] = true
-    :broke(stage) => @made[Int(stage)] = false
+    :broke(stage) => {
+      // Only a contact that had made shows that the card is on its way out.
+      if @is_made(stage) { @stop() }
+      @made[Int(stage)] = false
+    }
   }
 }
+
+// Gives up on the insertion, so that its completed stages are undone.
+pub fn Plan.stop(edit self) { @is_stopped = true }
 
 // Records that all of a stage's actions succeeded.
 pub fn Plan.complete(edit self, stage: Stage) {
   proved require @next_step() == :run(stage)
 
   @completed = Int(stage) + 1
+}
+
+// Records that a stage's undos were run.
+pub fn Plan.mark_undone(edit self, stage: Stage) {
+  proved require @next_step() == :undo(stage)
+
+  @undone = @completed - Int(stage)
+}
+
+// The claims above are written in terms of these definitions.
+
+spec fn Plan.is_next(self, stage: Stage) -> Bool {
+  not @has_completed(stage) and every earlier: Stage {
+    if Int(earlier) < Int(stage) { @has_completed(earlier) }
+  }
+}
+
+spec fn Plan.is_newest(self, stage: Stage) -> Bool {
+  @is_live(stage) and every newer: Stage {
+    if Int(newer) > Int(stage) { not @is_live(newer) }
+  }
 }

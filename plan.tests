@@ -8,6 +8,7 @@ fn steps_after(events: [Event]) -> List<Step> {
       match step {
         :wait => break
         :run(stage) => plan.complete(stage)
+        :undo(stage) => plan.mark_undone(stage)
       }
 
       steps.push(step)
@@ -29,6 +30,25 @@ test "a contact that makes early waits for the stages before it" {
 
 test "a repeated event doesn't repeat its stage" {
   expect steps_after([:made(:shield), :made(:shield)]) == [:run(:shield)]
+}
+
+test "a pulled card's stages are undone, newest first" {
+  steps = steps_after([:made(:shield), :made(:ground), :broke(each(Stage.shield, :ground))])
+  expect steps == [:run(:shield), :run(:ground), :undo(:ground), :undo(:shield)]
+}
+
+test "a contact that breaks before its stage has run is a pull too" {
+  steps = steps_after([:made(:shield), :made(:power), :broke(:power)])
+  expect steps == [:run(:shield), :undo(:shield)]
+}
+
+test "a contact that never made can't break" {
+  expect steps_after([:made(:shield), :broke(:ground)]) == [:run(:shield)]
+}
+
+test "nothing runs after a pull" {
+  steps = steps_after([:made(:shield), :broke(:shield), :made(:shield), :made(:ground)])
+  expect steps == [:run(:shield), :undo(:shield)]
 }
 
 test "no sequence of events skips a stage" (events: List<Event>) {
