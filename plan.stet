@@ -6,7 +6,17 @@ pub type Stage = shield | ground | precharge | power | signals
 // What the sensing hardware reports about one stage's contact.
 pub type Event = made(Stage) | broke(Stage)
 
-pub type Step = wait | run(Stage) | undo(Stage)
+// The precharge voltages that allow main power: the target, give or take the margin.
+pub data Tolerance { target_millivolts: i32, margin_millivolts: u32 }
+
+pub fn Tolerance.allows(self, millivolts: Int) -> Bool {
+  claim result == ((millivolts - @target_millivolts).abs() <= @margin_millivolts)
+
+  target = Int(@target_millivolts)
+  target - @margin_millivolts <= millivolts <= target + @margin_millivolts
+}
+
+pub type Step = wait | read_voltage | run(Stage) | undo(Stage)
 
 const stage_count = 5
 
@@ -15,6 +25,8 @@ type StageCount = Int where 0 <= it <= stage_count
 // What's known about one insertion. Stages complete from the first, and are undone from the last
 // that completed, so two counts say which they are.
 pub type Plan {
+  pub readonly tolerance: Tolerance,
+  pub readonly accepted_millivolts: Int? = none,
   made: [Bool; stage_count] = [false; stage_count],
   completed: StageCount = 0,
   undone: StageCount = 0,
@@ -22,8 +34,10 @@ pub type Plan {
 }
   claim @undone <= @completed
   claim @is_stopped or @undone == 0
+  claim if @accepted_millivolts is some(millivolts) { @tolerance.allows(millivolts) }
+  claim if @completed > Int(Stage.power) { @accepted_millivolts is not none }
 
-pub fn Plan.new() -> Plan { Plan {} }
+pub fn Plan.new(tolerance: Tolerance) -> Plan { Plan { tolerance } }
 
 pub fn Plan.is_made(self, stage: Stage) -> Bool { @made[Int(stage)] }
 
@@ -34,9 +48,12 @@ pub fn Plan.has_completed(self, stage: Stage) -> Bool { Int(stage) < @completed 
 pub fn Plan.is_live(self, stage: Stage) -> Bool { Int(stage) < @completed - @undone }
 
 pub fn Plan.next_step(self) -> Step {
-  // A stage runs exactly when its contact is made and it's the first that hasn't completed.
+  // A stage runs exactly when it's due, except that power first needs a voltage that was accepted.
+  spec needs_voltage = @is_due(:power) and @accepted_millivolts is none
+
+  claim (result == :read_voltage) == needs_voltage
   claim every stage: Stage {
-    (result == :run(stage)) == (not @is_stopped and @is_made(stage) and @is_next(stage))
+    (result == :run(stage)) == (@is_due(stage) and not needs_voltage)
   }
 
   // After a stop, the newest stage that's still live is undone.
@@ -50,7 +67,8 @@ pub fn Plan.next_step(self) -> Step {
   }
 
   stage = Stage.all.get(@completed) else return :wait
-  if @is_made(stage) { :run(stage) } else { :wait }
+  if not @is_made(stage) { return :wait }
+  if stage is :power and @accepted_millivolts is none { :read_voltage } else { :run(stage) }
 }
 
 pub fn Plan.observe(edit self, event: Event) {
@@ -66,6 +84,15 @@ pub fn Plan.observe(edit self, event: Event) {
 
 // Gives up on the insertion, so that its completed stages are undone.
 pub fn Plan.stop(edit self) { @is_stopped = true }
+
+// Returns false, and stops the insertion, if the voltage is out of tolerance.
+pub fn Plan.check_voltage(edit self, millivolts: Int) -> Bool {
+  proved require @next_step() == :read_voltage
+
+  is_allowed = @tolerance.allows(millivolts)
+  if is_allowed { @accepted_millivolts = millivolts } else { @stop() }
+  is_allowed
+}
 
 // Records that all of a stage's actions succeeded.
 pub fn Plan.complete(edit self, stage: Stage) {
@@ -83,8 +110,9 @@ pub fn Plan.mark_undone(edit self, stage: Stage) {
 
 // The claims above are written in terms of these definitions.
 
-spec fn Plan.is_next(self, stage: Stage) -> Bool {
-  not @has_completed(stage) and every earlier: Stage {
+// The stage's contact is made, and it's the first stage that hasn't completed.
+spec fn Plan.is_due(self, stage: Stage) -> Bool {
+  not @is_stopped and @is_made(stage) and not @has_completed(stage) and every earlier: Stage {
     if Int(earlier) < Int(stage) { @has_completed(earlier) }
   }
 }
