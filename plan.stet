@@ -16,6 +16,17 @@ pub fn Tolerance.allows(self, millivolts: Int) -> Bool {
   target - @margin_millivolts <= millivolts <= target + @margin_millivolts
 }
 
+// What an action, an undo or the voltage reader fails with.
+pub data Fault { reason: Text }
+
+// Why an insertion was unwound.
+pub type Cause =
+  | pulled(Stage)  // It holds the first contact that broke.
+  | action_failed(Stage, Fault)
+  | voltage_unreadable(Fault)
+  | out_of_tolerance(Int)  // It holds the reading, in millivolts.
+  | abandoned              // The controller gave up on it.
+
 pub type Step = wait | read_voltage | run(Stage) | undo(Stage)
 
 const stage_count = 5
@@ -30,14 +41,16 @@ pub type Plan {
   made: [Bool; stage_count] = [false; stage_count],
   completed: StageCount = 0,
   undone: StageCount = 0,
-  pub readonly is_stopped: Bool = false,  // Once it's set, nothing but undos are planned.
+  pub readonly cause: Cause? = none,  // Once it's set, nothing but undos are planned.
 }
   claim @undone <= @completed
-  claim @is_stopped or @undone == 0
+  claim @is_stopped() or @undone == 0
   claim if @accepted_millivolts is some(millivolts) { @tolerance.allows(millivolts) }
   claim if @completed > Int(Stage.power) { @accepted_millivolts is not none }
 
 pub fn Plan.new(tolerance: Tolerance) -> Plan { Plan { tolerance } }
+
+pub fn Plan.is_stopped(self) -> Bool { @cause is not none }
 
 pub fn Plan.is_made(self, stage: Stage) -> Bool { @made[Int(stage)] }
 
@@ -58,10 +71,10 @@ pub fn Plan.next_step(self) -> Step {
 
   // After a stop, the newest stage that's still live is undone.
   claim every stage: Stage {
-    (result == :undo(stage)) == (@is_stopped and @is_newest(stage))
+    (result == :undo(stage)) == (@is_stopped() and @is_newest(stage))
   }
 
-  if @is_stopped {
+  if @is_stopped() {
     live = @completed - @undone
     return if live == 0 { :wait } else { :undo(Stage.all[live - 1]) }
   }
@@ -76,22 +89,26 @@ pub fn Plan.observe(edit self, event: Event) {
     :made(stage) => @made[Int(stage)] = true
     :broke(stage) => {
       // Only a contact that had made shows that the card is on its way out.
-      if @is_made(stage) { @stop() }
+      if @is_made(stage) { @stop(:pulled(stage)) }
       @made[Int(stage)] = false
     }
   }
 }
 
-// Gives up on the insertion, so that its completed stages are undone.
-pub fn Plan.stop(edit self) { @is_stopped = true }
+// Gives up on the insertion, so that its completed stages are undone. The first cause is kept.
+pub fn Plan.stop(edit self, take cause: Cause) {
+  if not @is_stopped() { @cause = cause }
+}
 
-// Returns false, and stops the insertion, if the voltage is out of tolerance.
-pub fn Plan.check_voltage(edit self, millivolts: Int) -> Bool {
+// Stops the insertion if the voltage is out of tolerance.
+pub fn Plan.check_voltage(edit self, millivolts: Int) {
   proved require @next_step() == :read_voltage
 
-  is_allowed = @tolerance.allows(millivolts)
-  if is_allowed { @accepted_millivolts = millivolts } else { @stop() }
-  is_allowed
+  if @tolerance.allows(millivolts) {
+    @accepted_millivolts = millivolts
+  } else {
+    @stop(:out_of_tolerance(millivolts))
+  }
 }
 
 // Records that all of a stage's actions succeeded.
@@ -112,7 +129,7 @@ pub fn Plan.mark_undone(edit self, stage: Stage) {
 
 // The stage's contact is made, and it's the first stage that hasn't completed.
 spec fn Plan.is_due(self, stage: Stage) -> Bool {
-  not @is_stopped and @is_made(stage) and not @has_completed(stage) and every earlier: Stage {
+  not @is_stopped() and @is_made(stage) and not @has_completed(stage) and every earlier: Stage {
     if Int(earlier) < Int(stage) { @has_completed(earlier) }
   }
 }

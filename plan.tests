@@ -9,7 +9,7 @@ fn steps_after(events: [Event], millivolts: Int = 12_000) -> List<Step> {
       step = plan.next_step()
       match step {
         :wait => break
-        :read_voltage => _ = plan.check_voltage(millivolts)
+        :read_voltage => plan.check_voltage(millivolts)
         :run(stage) => plan.complete(stage)
         :undo(stage) => plan.mark_undone(stage)
       }
@@ -52,6 +52,16 @@ test "a contact that never made can't break" {
 test "nothing runs after a pull" {
   steps = steps_after([:made(:shield), :broke(:shield), :made(:shield), :made(:ground)])
   expect steps == [:run(:shield), :undo(:shield)]
+}
+
+test "the first cause of a stop is the one that's kept" {
+  var plan = Plan.new(twelve_volts)
+  for event in [Event.made(:power), :made(:ground), :broke(:power), :broke(:ground)] {
+    plan.observe(event)
+  }
+
+  plan.stop(:abandoned)
+  expect plan.cause == :pulled(:power)
 }
 
 test "the voltage is read only once precharge has completed and the power contact has made" {
