@@ -1,0 +1,147 @@
+import runs
+
+// Stands for the hardware. It records each job that it's given, and fails those that are broken.
+shared type FakeShelf { jobs: List<Text> = [], broken: List<Text> = [], millivolts: Int = 12_000 }
+
+shared port Shelf = FakeShelf { attempt, break_job, set_voltage, voltage, take_jobs }
+
+fn FakeShelf.attempt(edit self, job: Str) -> Bool {
+  @jobs.push(job)
+  not @broken.has(job)
+}
+
+fn FakeShelf.break_job(edit self, job: Str) { @broken.push(job) }
+fn FakeShelf.set_voltage(edit self, millivolts: Int) { @millivolts = millivolts }
+fn FakeShelf.voltage(self) -> Int { @millivolts }
+
+// Returns the jobs that were attempted since the last call.
+fn FakeShelf.take_jobs(edit self) -> Text { replace(edit @jobs, []).join(", ") }
+
+with Shelf = FakeShelf {}
+
+const twelve_volts = Tolerance { target_millivolts: 12_000, margin_millivolts: 600 }
+
+fn work(job: Str) {
+  if not Shelf.attempt(job) { fail Fault { reason: job } }
+}
+
+// Handlers with one action and one undo for each stage.
+fn shelf_handlers() -> Handlers {
+  var handlers = Handlers.new(twelve_volts, () => {
+    work("read")
+    Shelf.voltage()
+  })
+
+  for stage in Stage.all {
+    handlers.on(stage, () => work(stage.name))
+    handlers.on_undo(stage, () => work("undo {stage.name}"))
+  }
+
+  handlers
+}
+
+fn slide_in(handlers: Handlers) -> Outcome {
+  var insertion = handlers.begin()
+  for stage in Stage.all { insertion.feed(:made(stage)) }
+  insertion.finish()
+}
+
+test "each stage's actions run as its contact makes" {
+  runs.keeping(() => {
+    var insertion = shelf_handlers().begin()
+    for stage in Stage.all {
+      expect insertion.status() == :mating
+      insertion.feed(:made(stage))
+      expect Shelf.take_jobs() == if stage is :power { "read, power" } else { stage.name }
+    }
+
+    expect insertion.status() == :mated
+    expect insertion.finish() == :mated
+    expect Shelf.take_jobs() == ""
+  })
+}
+
+test "a stage needs no actions" {
+  runs.keeping(() => {
+    expect slide_in(Handlers.new(twelve_volts, () => 12_000)) == :mated
+  })
+}
+
+test "a failed action unwinds the stages before it, and not its own" {
+  Shelf.break_job("precharge")
+  outcome = runs.keeping(() => slide_in(shelf_handlers()))
+  expect outcome == :unwound(:action_failed(:precharge, Fault { reason: "precharge" }), [])
+  expect Shelf.take_jobs() == "shield, ground, precharge, undo ground, undo shield"
+}
+
+test "actions run first to last until one fails, and undos run last to first" {
+  Shelf.break_job("ground")
+  runs.keeping(() => {
+    var handlers = shelf_handlers()
+    handlers.on(:shield, () => work("lamp"))
+    handlers.on_undo(:shield, () => work("undo lamp"))
+    handlers.on(:ground, () => work("latch"))
+    _ = slide_in(handlers)
+  })
+
+  expect Shelf.take_jobs() == "shield, lamp, ground, undo lamp, undo shield"
+}
+
+const unwound_at_reading =
+  "shield, ground, precharge, read, undo precharge, undo ground, undo shield"
+
+test "power stays off if the voltage is out of tolerance" {
+  millivolts = each(11_399, 12_601)
+  Shelf.set_voltage(millivolts)
+  expect runs.keeping(() => slide_in(shelf_handlers()))
+    == :unwound(:out_of_tolerance(millivolts), [])
+  expect Shelf.take_jobs() == unwound_at_reading
+}
+
+test "power stays off if the voltage can't be read" {
+  Shelf.break_job("read")
+  outcome = runs.keeping(() => slide_in(shelf_handlers()))
+  expect outcome == :unwound(:voltage_unreadable(Fault { reason: "read" }), [])
+  expect Shelf.take_jobs() == unwound_at_reading
+}
+
+test "a mated card that's pulled is unwound once" {
+  runs.keeping(() => {
+    var insertion = shelf_handlers().begin()
+    for stage in Stage.all { insertion.feed(:made(stage)) }
+    _ = Shelf.take_jobs()
+
+    insertion.feed(:broke(:signals))
+    expect insertion.status() == :unwound
+    expect Shelf.take_jobs() == "undo signals, undo power, undo precharge, undo ground, undo shield"
+
+    for stage in reverse Stage.all { insertion.feed(:broke(stage)) }
+    insertion.unwind()
+    expect insertion.finish() == :unwound(:pulled(:signals), [])
+    expect Shelf.take_jobs() == ""
+  })
+}
+
+test "finishing partway in unwinds the card" {
+  runs.keeping(() => {
+    var insertion = shelf_handlers().begin()
+    insertion.feed(:made(:shield))
+    insertion.feed(:made(:ground))
+    expect insertion.finish() == :unwound(:abandoned, [])
+  })
+
+  expect Shelf.take_jobs() == "shield, ground, undo ground, undo shield"
+}
+
+test "an undo that fails is reported, and the others still run" {
+  for job in ["precharge", "undo latch"] { Shelf.break_job(job) }
+  outcome = runs.keeping(() => {
+    var handlers = shelf_handlers()
+    handlers.on_undo(:ground, () => work("undo latch"))
+    slide_in(handlers)
+  })
+
+  expect outcome is :unwound(_, failed_undos)
+    and failed_undos == [FailedUndo { stage: :ground, fault: Fault { reason: "undo latch" } }]
+  expect Shelf.take_jobs() == "shield, ground, precharge, undo latch, undo ground, undo shield"
+}
