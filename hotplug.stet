@@ -50,7 +50,8 @@ fn Handlers.run_stage(self, stage: Stage) fails Fault {
 fn Handlers.undo_stage(self, stage: Stage) -> List<FailedUndo> {
   var failures = List<FailedUndo>()
   for undo in reverse @stages[Int(stage)].undos {
-    undo() catch fault { failures.push(FailedUndo { stage, fault }) }
+    // A cancel or a deadline that interrupted an action mustn't interrupt the undos as well.
+    as_cleanup(() => undo()) catch fault { failures.push(FailedUndo { stage, fault }) }
   }
 
   failures

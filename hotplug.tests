@@ -1,4 +1,5 @@
 import runs
+import tasks
 
 // Stands for the hardware. It records each job that it's given, and fails those that are broken.
 shared type FakeShelf { jobs: List<Text> = [], broken: List<Text> = [], millivolts: Int = 12_000 }
@@ -144,4 +145,25 @@ test "an undo that fails is reported, and the others still run" {
   expect outcome is :unwound(_, failed_undos)
     and failed_undos == [FailedUndo { stage: :ground, fault: Fault { reason: "undo latch" } }]
   expect Shelf.take_jobs() == "shield, ground, precharge, undo latch, undo ground, undo shield"
+}
+
+// A job that has to wait for the hardware, and fails if that wait is interrupted.
+fn slow_work(job: Str) {
+  if tasks.sleep(10ms) is not :woke { fail Fault { reason: "interrupted" } }
+  work(job)
+}
+
+test "undos can still wait once a deadline has interrupted an action" {
+  outcome = runs.keeping(() => {
+    var handlers = Handlers.new(twelve_volts, () => 12_000)
+    for stage in Stage.all {
+      handlers.on(stage, () => slow_work(stage.name))
+      handlers.on_undo(stage, () => slow_work("undo {stage.name}"))
+    }
+
+    tasks.limit_waits(25ms, () => slide_in(handlers))
+  })
+
+  expect outcome == :unwound(:action_failed(:precharge, Fault { reason: "interrupted" }), [])
+  expect Shelf.take_jobs() == "shield, ground, undo ground, undo shield"
 }
