@@ -167,3 +167,88 @@ test "undos can still wait once a deadline has interrupted an action" {
   expect outcome == :unwound(:action_failed(:precharge, Fault { reason: "interrupted" }), [])
   expect Shelf.take_jobs() == "shield, ground, undo ground, undo shield"
 }
+
+// A slow, plain version of the rules, which keeps a stack of the stages to undo.
+type Model {
+  broken: List<Text>,
+  millivolts: Int,
+  made: Set<Stage> = Set(),
+  stack: List<Stage> = [],
+  is_unwound: Bool = false,
+  jobs: List<Text> = [],
+}
+
+fn Model.attempt(edit self, job: Str) -> Bool {
+  @jobs.push(job)
+  not @broken.has(job)
+}
+
+fn Model.unwind(edit self) {
+  @is_unwound = true
+  while @stack.pop() is some(stage) { @jobs.push("undo {stage.name}") }
+}
+
+fn Model.feed(edit self, event: Event) {
+  match event {
+    :made(stage) => _ = @made.add(stage)
+    :broke(stage) => if @made.has(stage) { @unwind() }
+  }
+
+  for stage in [Stage.shield, :ground, :precharge, :power, :signals] {
+    if @is_unwound or not @made.has(stage) { return }
+    if @stack.has(stage) { continue }
+    may_start = stage is not :power or (@attempt("read") and 11_400 <= @millivolts <= 12_600)
+    if may_start and @attempt(stage.name) { @stack.push(stage) } else { @unwind() }
+  }
+}
+
+fn Model.status(self) -> Status {
+  if @is_unwound { :unwound } else if @stack.size == 5 { :mated } else { :mating }
+}
+
+// Feeds the events to an insertion and to the model, and compares what they do after each one.
+fn compare_with_model(events: [Event], broken: [Text], millivolts: Int) {
+  for job in broken { Shelf.break_job(job) }
+  Shelf.set_voltage(millivolts)
+  runs.keeping(() => {
+    var insertion = shelf_handlers().begin(), model = Model { broken, millivolts }
+    for event in events {
+      insertion.feed(event)
+      model.feed(event)
+      expect Shelf.take_jobs() == replace(edit model.jobs, []).join(", ")
+      expect insertion.status() == model.status()
+    }
+
+    if model.status() is :mating { model.unwind() }
+    expect (insertion.finish() is :mated) == (model.status() is :mated)
+    expect Shelf.take_jobs() == model.jobs.join(", ")
+  })
+}
+
+type Job = action(Stage) | undo(Stage) | reading
+type Jobs = List<Job> where it.size <= 3
+type Millivolts = Int where 11_000 <= it <= 13_000
+
+test "any events and failures agree with the model" (
+  first: List<Stage>,
+  rest: List<Event>,
+  broken: Jobs,
+  millivolts: Millivolts,
+) {
+  names = broken.map(job => match job {
+    :action(stage) => "{stage.name}"
+    :undo(stage) => "undo {stage.name}"
+    :reading => "read"
+  })
+
+  // Random events soon pull the card, so some contacts are made first.
+  compare_with_model(first.map(Event.made) + rest, names, millivolts)
+}
+
+test "a pull at any depth, with any one failure, agrees with the model" {
+  stages = Stage.all.first_items(each(0..=5))
+  made = if each(true, false) { stages.list() } else { stages.reversed() }
+  events = made.map(Event.made) + [Event.broke(each(Stage.all))] + Stage.all.map(Event.made)
+  broken = each("", "shield", "ground", "precharge", "read", "power", "signals", "undo ground")
+  compare_with_model(events, [broken], each(12_000, 0))
+}
