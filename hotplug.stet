@@ -3,6 +3,8 @@
 
 pub module
 
+part specs
+
 must only panic explicitly
 
 import ./plan { Plan }
@@ -22,7 +24,7 @@ type StageHandlers { actions: List<Action> = [], undos: List<Action> = [] }
 
 // What to do at each stage, for one slot.
 pub type Handlers {
-  tolerance: Tolerance,
+  pub readonly tolerance: Tolerance,
   read_precharge: VoltageReader,
   stages: List<StageHandlers>,
 } where stages.size == Stage.all.size
@@ -72,6 +74,7 @@ pub unique type Insertion {
   plan: Plan,
   failed_undos: List<FailedUndo> = [],
 } must finish
+  claim @plan.next_step() == :wait  // No step is left over between calls.
 
 // Starts an insertion with no contact made. It keeps the handlers as they are now.
 pub fn Handlers.begin(self) -> Insertion {
@@ -111,7 +114,16 @@ pub fn Insertion.finish(take self) -> Outcome uses tasks {
 
 // Takes the planned steps until there's nothing to do but wait.
 fn advance(handlers: Handlers, edit plan: Plan, edit failed_undos: List<FailedUndo>) {
+  // proved.stet builds the rules for a whole insertion from these.
+  spec start = old plan
+
+  claim before Handlers.run_stage(_, stage) { may_run(start, stage) }
+  claim before Handlers.undo_stage(_, stage) { may_undo(start, stage) }
+  claim matches_calls(start, plan) and plan.next_step() == :wait
+
   loop {
+    invariant matches_calls(start, plan)
+
     match plan.next_step() {
       :wait => return
       :read_voltage => {

@@ -134,6 +134,10 @@ spec fn Plan.is_due(self, stage: Stage) -> Bool {
   }
 }
 
+pub spec fn Plan.is_undone(self, stage: Stage) -> Bool {
+  @has_completed(stage) and not @is_live(stage)
+}
+
 spec fn Plan.is_newest(self, stage: Stage) -> Bool {
   @is_live(stage) and every newer: Stage {
     if Int(newer) > Int(stage) { not @is_live(newer) }

@@ -1,0 +1,58 @@
+// This file is only here for its proofs. Its claims are about the handlers that are really called
+// over the whole life of an insertion, whatever the controller does and whichever handlers fail.
+import ./hotplug { Event, Handlers, Outcome, Stage }
+
+pub type Command = feed(Event) | unwind
+
+pub fn whole_insertion(handlers: Handlers, commands: [Command]) -> Outcome {
+  // No stage starts until every earlier one has succeeded.
+  claim before Handlers.run_stage(_, stage) {
+    every earlier: Stage {
+      if Int(earlier) < Int(stage) { has_succeeded(earlier) }
+    }
+  }
+
+  // No stage starts twice, or after an action has failed or an unwind has begun.
+  claim before Handlers.run_stage(_, stage) {
+    not has_succeeded(stage)
+      and Handlers.run_stage never failed
+      and Handlers.undo_stage never called
+  }
+
+  // Power needs the latest reading to be within the registered tolerance.
+  claim before Handlers.run_stage(_, stage) {
+    if stage is :power {
+      last Handlers.read_voltage returned millivolts and handlers.tolerance.allows(millivolts)
+    }
+  }
+
+  // Only a stage that completed is undone, only once, and only after every newer one.
+  claim before Handlers.undo_stage(_, stage) {
+    has_succeeded(stage) and not is_undone(stage) and every newer: Stage {
+      if Int(newer) > Int(stage) and has_succeeded(newer) { is_undone(newer) }
+    }
+  }
+
+  // It ends fully mated or fully unwound, and the outcome says which.
+  claim every stage: Stage {
+    match result {
+      :mated => has_succeeded(stage) and not is_undone(stage)
+      :unwound(_, _) => is_undone(stage) == has_succeeded(stage)
+    }
+  }
+
+  var insertion = handlers.begin()
+  for command in commands {
+    invariant insertion.matches_calls(handlers)
+
+    match command {
+      :feed(event) => insertion.feed(event)
+      :unwind => insertion.unwind()
+    }
+  }
+
+  insertion.finish()
+}
+
+spec fn has_succeeded(stage: Stage) -> Bool { Handlers.run_stage(stage: stage) returned _ }
+spec fn is_undone(stage: Stage) -> Bool { Handlers.undo_stage(stage: stage) called }

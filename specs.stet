@@ -1,0 +1,69 @@
+// Definitions for the claims, which tie an insertion's plan to the handlers that were really
+// called. `start` is the plan as it was before those calls.
+
+part of hotplug
+
+spec fn has_completed(start: Plan, stage: Stage) -> Bool {
+  start.has_completed(stage) or Handlers.run_stage(stage: stage) returned _
+}
+
+spec fn is_undone(start: Plan, stage: Stage) -> Bool {
+  start.is_undone(stage) or Handlers.undo_stage(stage: stage) called
+}
+
+spec fn has_good_voltage(start: Plan) -> Bool {
+  start.accepted_millivolts is not none
+    or (last Handlers.read_voltage returned millivolts and start.tolerance.allows(millivolts))
+}
+
+// Whether anything has happened that calls for an unwind.
+spec fn has_trouble(start: Plan) -> Bool {
+  start.is_stopped()
+    or Handlers.run_stage failed
+    or Handlers.read_voltage failed
+    or any Handlers.read_voltage returned millivolts { not start.tolerance.allows(millivolts) }
+}
+
+spec fn may_run(start: Plan, stage: Stage) -> Bool {
+  start.is_made(stage)
+    and not has_trouble(start)
+    and not has_completed(start, stage)
+    and Handlers.undo_stage never called
+    and (stage is not :power or has_good_voltage(start))
+    and every earlier: Stage {
+      if Int(earlier) < Int(stage) { has_completed(start, earlier) }
+    }
+}
+
+spec fn may_undo(start: Plan, stage: Stage) -> Bool {
+  has_completed(start, stage) and not is_undone(start, stage) and every newer: Stage {
+    if Int(newer) > Int(stage) and has_completed(start, newer) { is_undone(start, newer) }
+  }
+}
+
+// The plan records just what the handlers have really done.
+spec fn matches_calls(start: Plan, plan: Plan) -> Bool {
+  plan.tolerance == start.tolerance
+    and plan.is_stopped() == has_trouble(start)
+    and (plan.accepted_millivolts is not none) == has_good_voltage(start)
+    and (start.accepted_millivolts is none or Handlers.read_voltage never called)
+    and (plan.is_stopped() or Handlers.undo_stage never called)
+    and every stage: Stage {
+      plan.is_made(stage) == start.is_made(stage)
+        and plan.has_completed(stage) == has_completed(start, stage)
+        and plan.is_undone(stage) == is_undone(start, stage)
+    }
+}
+
+// The same for a whole insertion, from when these handlers began it.
+internal spec fn Insertion.matches_calls(self, handlers: Handlers) -> Bool {
+  @plan.tolerance == handlers.tolerance
+    and (@plan.is_stopped()
+      or (Handlers.run_stage never failed and Handlers.undo_stage never called))
+    and (@plan.accepted_millivolts is none
+      or (last Handlers.read_voltage returned millivolts and @plan.tolerance.allows(millivolts)))
+    and every stage: Stage {
+      @plan.has_completed(stage) == (Handlers.run_stage(stage: stage) returned _)
+        and @plan.is_undone(stage) == (Handlers.undo_stage(stage: stage) called)
+    }
+}
