@@ -31,6 +31,8 @@ pub type Handlers {
 
 // The reader is called once in each insertion, just before the power stage's actions.
 pub fn Handlers.new(tolerance: Tolerance, take read_precharge: VoltageReader) -> Handlers {
+  claim result.tolerance == tolerance
+
   Handlers { tolerance, read_precharge, stages: Stage.all.map(_ => StageHandlers {}) }
 }
 
@@ -78,6 +80,8 @@ pub unique type Insertion {
 
 // Starts an insertion with no contact made. It keeps the handlers as they are now.
 pub fn Handlers.begin(self) -> Insertion {
+  claim result.status() is :mating and every stage: Stage { not result.plan.is_made(stage) }
+
   Insertion { handlers: self, plan: Plan.new(@tolerance) }
 }
 
@@ -94,18 +98,50 @@ pub fn Insertion.status(self) -> Status {
 // Runs all the actions or undos that the event calls for. A mated card is unwound too if it's
 // pulled, and once an insertion is unwound, no event has any effect.
 pub fn Insertion.feed(edit self, event: Event) uses tasks {
+  spec start = old @plan
+  spec is_pull = event is :broke(stage) and start.is_made(stage)
+
+  // A contact is made if its latest event said so, and no stage starts before that.
+  claim every stage: Stage {
+    @plan.is_made(stage)
+      == (event == :made(stage) or (start.is_made(stage) and event != :broke(stage)))
+  }
+
+  claim before Handlers.run_stage(_, stage) { event == :made(stage) or start.is_made(stage) }
+
+  // A pull or a failure unwinds the card before this returns, and nothing else does.
+  claim (@status() is :unwound) == (is_pull or has_trouble(start))
+  claim if is_pull or start.is_stopped() { Handlers.run_stage never called }
+  claim if @status() is :unwound {
+    every stage: Stage { is_undone(start, stage) == has_completed(start, stage) }
+  }
+
+  // Otherwise a stage is only held back by an open contact, its own or an earlier one.
+  claim every stage: Stage {
+    @status() is :unwound
+      or has_completed(start, stage)
+      or any open: Stage { Int(open) <= Int(stage) and not @plan.is_made(open) }
+  }
+
   @plan.observe(event)
   advance(@handlers, edit @plan, edit @failed_undos)
 }
 
 // Undoes the completed stages now, as for an eject button or a card that has stalled.
 pub fn Insertion.unwind(edit self) uses tasks {
+  claim @status() is :unwound and Handlers.run_stage never called
+  claim every stage: Stage {
+    is_undone(old @plan, stage) == (old @plan).has_completed(stage)
+  }
+
   @plan.stop(:abandoned)
   advance(@handlers, edit @plan, edit @failed_undos)
 }
 
 // Ends the insertion. A mated card is left running, and one that's partway in is unwound.
 pub fn Insertion.finish(take self) -> Outcome uses tasks {
+  claim (result is :mated) == ((old self).status() is :mated)
+
   var insertion = take self
   if insertion.status() is :mating { insertion.unwind() }
   Insertion { plan, failed_undos, .. } = take insertion
