@@ -252,3 +252,21 @@ test "a pull at any depth, with any one failure, agrees with the model" {
   broken = each("", "shield", "ground", "precharge", "read", "power", "signals", "undo ground")
   compare_with_model(events, [broken], each(12_000, 0))
 }
+
+test "slots that mate at the same time don't affect each other" {
+  Shelf.break_job("1 power")
+  outcomes = simulate(only: [], () => runs.keeping(() => tasks.map_index(3, slot => {
+    var handlers = Handlers.new(twelve_volts, () => 12_000)
+    for stage in Stage.all {
+      handlers.on(stage, () => slow_work("{slot} {stage.name}"))
+      handlers.on_undo(stage, () => slow_work("{slot} undo {stage.name}"))
+    }
+
+    slide_in(handlers)
+  })))
+
+  expect outcomes
+    == [:mated, :unwound(:action_failed(:power, Fault { reason: "1 power" }), []), :mated]
+  undos = Shelf.take_jobs().split_text(", ").filter(job => job.contains("undo")).join(", ")
+  expect undos == "1 undo precharge, 1 undo ground, 1 undo shield"
+}
