@@ -1,0 +1,58 @@
+// A controller for one slot of a storage shelf, on pretend hardware. It's given four cards in turn.
+import hotplug { Event, Fault, Handlers, Outcome, Stage, Tolerance }
+import runs
+
+data Card { title: Text, events: List<Event>, millivolts: Int = 11_900, is_shorted: Bool = false }
+
+fn say(line: Str) { Console.print("  {line}") }
+
+fn switch_on_supply(card: Card) {
+  say("supply on")
+  if card.is_shorted {
+    // A stage that fails isn't undone, so it puts back its own work first.
+    say("supply off")
+    fail Fault { reason: "overcurrent" }
+  }
+}
+
+fn slot_handlers(card: Card) -> Handlers {
+  tolerance = Tolerance { target_millivolts: 12_000, margin_millivolts: 600 }
+  var handlers = Handlers.new(tolerance, () => card.millivolts)
+  handlers.on(:precharge, () => say("current limiter on"))
+  handlers.on_undo(:precharge, () => say("current limiter off"))
+  handlers.on(:power, () => switch_on_supply(card))
+  handlers.on_undo(:power, () => say("supply off"))
+  handlers.on(:signals, () => say("bus up"))
+  handlers.on_undo(:signals, () => say("bus down"))
+  handlers
+}
+
+fn insert(card: Card) -> Outcome {
+  // The handlers can only be run inside a scope such as this one.
+  runs.keeping(() => {
+    var insertion = slot_handlers(card).begin()
+    for event in card.events { insertion.feed(event) }
+    insertion.finish()
+  })
+}
+
+fn main() {
+  all_the_way = Stage.all.map(Event.made)
+  cards = [
+    Card { title: "A good card", events: all_the_way },
+    Card { title: "A card that's pulled", events: all_the_way[..4] + [Event.broke(:power)] },
+    Card { title: "A card that won't precharge", events: all_the_way, millivolts: 7_200 },
+    Card { title: "A card with a short", events: all_the_way, is_shorted: true },
+  ]
+
+  for card in cards {
+    Console.print(card.title)
+    match insert(card) {
+      :mated => say("mated")
+      :unwound(cause, failed_undos) => {
+        say("unwound: {cause}")
+        for failed in failed_undos { say("the slot may be unsafe: {failed}") }
+      }
+    }
+  }
+}
