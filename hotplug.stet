@@ -67,7 +67,11 @@ pub type Status = mating | mated | unwound
 
 pub data FailedUndo { stage: Stage, fault: Fault }
 
-// An unwind that has ended. If any undo failed, the slot may not be safe.
+FailedUndo is Shown {
+  fn text(self) -> Text { "a {@stage.name} undo failed: {@fault}" }
+}
+
+// How an insertion ended. If any undo failed, the slot may not be safe.
 pub type Outcome = mated | unwound(Cause, List<FailedUndo>)
 
 // One card's way into a slot. It can't be copied or dropped, so it has to end with `finish`.

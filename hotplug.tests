@@ -147,6 +147,13 @@ test "an undo that fails is reported, and the others still run" {
   expect Shelf.take_jobs() == "shield, ground, precharge, undo latch, undo ground, undo shield"
 }
 
+test "a report reads as a sentence" {
+  fault = Fault { reason: "no answer" }
+  expect "{FailedUndo { stage: :power, fault }}" == "a power undo failed: no answer"
+  expect "{Cause.voltage_unreadable(fault)}" == "the precharge voltage couldn't be read: no answer"
+  expect "{Cause.abandoned}" == "the controller gave up on the card"
+}
+
 // A job that has to wait for the hardware, and fails if that wait is interrupted.
 fn slow_work(job: Str) {
   if tasks.sleep(10ms) is not :woke { fail Fault { reason: "interrupted" } }

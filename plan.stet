@@ -19,6 +19,10 @@ pub fn Tolerance.allows(self, millivolts: Int) -> Bool {
 // What an action, an undo or the voltage reader fails with.
 pub data Fault { reason: Text }
 
+Fault is Shown {
+  fn text(self) -> Text { @reason }
+}
+
 // Why an insertion was unwound.
 pub type Cause =
   | pulled(Stage)  // It holds the first contact that broke.
@@ -26,6 +30,19 @@ pub type Cause =
   | voltage_unreadable(Fault)
   | out_of_tolerance(Int)  // It holds the reading, in millivolts.
   | abandoned              // The controller gave up on it.
+
+Cause is Shown {
+  fn text(self) -> Text {
+    match self {
+      :pulled(stage) => "the {stage.name} contact broke"
+      :action_failed(stage, fault) => "a {stage.name} action failed: {fault}"
+      :voltage_unreadable(fault) => "the precharge voltage couldn't be read: {fault}"
+      :out_of_tolerance(millivolts) =>
+        "the precharge voltage of {millivolts} mV is out of tolerance"
+      :abandoned => "the controller gave up on the card"
+    }
+  }
+}
 
 pub type Step = wait | read_voltage | run(Stage) | undo(Stage)
 

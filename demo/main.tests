@@ -14,17 +14,17 @@ test "each card ends mated, or with everything switched off" {
       supply on
       supply off
       current limiter off
-      unwound: pulled(power)
+      unwound: the power contact broke
     A card that won't precharge
       current limiter on
       current limiter off
-      unwound: out_of_tolerance(7200)
+      unwound: the precharge voltage of 7200 mV is out of tolerance
     A card with a short
       current limiter on
       supply on
       supply off
       current limiter off
-      unwound: action_failed(power, Fault \{ reason: "overcurrent" })
+      unwound: a power action failed: overcurrent
 
     """
 }
