@@ -163,6 +163,7 @@ fn advance(handlers: Handlers, edit plan: Plan, edit failed_undos: List<FailedUn
 
   loop {
     invariant matches_calls(start, plan)
+    decreases plan.steps_left()
 
     match plan.next_step() {
       :wait => return

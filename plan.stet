@@ -160,3 +160,12 @@ spec fn Plan.is_newest(self, stage: Stage) -> Bool {
     if Int(newer) > Int(stage) { not @is_live(newer) }
   }
 }
+
+// An upper limit on the steps that are still to come, which each step lowers.
+pub spec fn Plan.steps_left(self) -> Int {
+  live = @completed - @undone
+  if @is_stopped() { return live }
+
+  // Each stage to come may be run and then undone, and there may be a reading and a failure.
+  live + 2 * (stage_count - @completed) + if @accepted_millivolts is none { 2 } else { 1 }
+}
