@@ -11,3 +11,11 @@
 4. Whatever contact events arrive, no stage is skipped.
 5. A stage never starts before its contact makes, or after an action has failed or the card has been pulled.
 6. An insertion ends fully mated or fully unwound.
+
+## Other rules
+- Both ends of the tolerance are allowed. The voltage is read once in an insertion, and isn't watched after that.
+- A repeated `:made`, or a `:broke` for a contact that isn't made, does nothing. So a controller can feed every contact's state each time that it polls.
+- A stage with no actions completes as soon as its turn comes and its contact is made.
+- If there are several reasons to unwind, the first is the one that's reported.
+- Handlers that are added after `begin` only apply to later insertions.
+- After a task is canceled or passes its deadline, its undos have 5 seconds in all to wait for the hardware.
