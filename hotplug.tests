@@ -88,15 +88,70 @@ test "actions run first to last until one fails, and undos run last to first" {
   expect Shelf.take_jobs() == "shield, lamp, ground, undo lamp, undo shield"
 }
 
+// Handlers with a number of actions and undos for one stage, as for the rails of a supply.
+fn rail_handlers(stage: Stage, count: Int) -> Handlers {
+  var handlers = Handlers.new(twelve_volts, () => 12_000)
+  for rail in 0..count {
+    handlers.on(stage, () => work("rail {rail}"))
+    handlers.on_undo(stage, () => work("undo rail {rail}"))
+  }
+
+  handlers
+}
+
+test "all of a stage's actions and undos run, however many there are" {
+  count = each(3, 300)
+  rails = List.filled_by(count, rail => "rail {rail}")
+  runs.keeping(() => {
+    var insertion = rail_handlers(each(Stage.all), count).begin()
+    for stage in Stage.all { insertion.feed(:made(stage)) }
+    expect insertion.status() == :mated
+    expect Shelf.take_jobs() == rails.join(", ")
+
+    insertion.unwind()
+    expect Shelf.take_jobs() == rails.reversed().map(rail => "undo {rail}").join(", ")
+    expect insertion.finish() == :unwound(:abandoned, [])
+  })
+}
+
+test "any one of a stage's actions can fail it" {
+  stage = each(Stage.all)
+  broken = each(0..5)
+  Shelf.break_job("rail {broken}")
+  outcome = runs.keeping(() => slide_in(rail_handlers(stage, 5)))
+  expect outcome == :unwound(:action_failed(stage, Fault { reason: "rail {broken}" }), [])
+  expect Shelf.take_jobs() == List.filled_by(broken + 1, rail => "rail {rail}").join(", ")
+}
+
 const unwound_at_reading =
   "shield, ground, precharge, read, undo precharge, undo ground, undo shield"
 
 test "power stays off if the voltage is out of tolerance" {
-  millivolts = each(11_399, 12_601)
+  millivolts =
+    each(11_399, 12_601, 0, -12_000, 12_000 + (1 << 32), Int.min_value(), Int.max_value())
   Shelf.set_voltage(millivolts)
   expect runs.keeping(() => slide_in(shelf_handlers()))
     == :unwound(:out_of_tolerance(millivolts), [])
   expect Shelf.take_jobs() == unwound_at_reading
+}
+
+test "a negative rail gets power at either end of its tolerance, and not if it's reversed" {
+  telecom = Tolerance { target_millivolts: -48_000, margin_millivolts: 2_000 }
+  outcomes = runs.keeping(() => [-50_000, -46_000, 48_000].map(millivolts => {
+    slide_in(Handlers.new(telecom, () => millivolts))
+  }))
+
+  expect outcomes == [:mated, :mated, :unwound(:out_of_tolerance(48_000), [])]
+}
+
+test "any reading is judged and reported just as the reader gave it" (
+  tolerance: Tolerance,
+  millivolts: Int,
+) {
+  outcome = runs.keeping(() => slide_in(Handlers.new(tolerance, () => millivolts)))
+  error = i128(millivolts) - tolerance.target_millivolts
+  is_good = -i128(tolerance.margin_millivolts) <= error <= tolerance.margin_millivolts
+  expect outcome == if is_good { :mated } else { :unwound(:out_of_tolerance(millivolts), []) }
 }
 
 test "power stays off if the voltage can't be read" {
@@ -123,6 +178,17 @@ test "a mated card that's pulled is unwound once" {
   })
 }
 
+test "a pull is reported at the contact that broke first" {
+  pulled = each(Stage.all)
+  runs.keeping(() => {
+    var insertion = shelf_handlers().begin()
+    for stage in Stage.all { insertion.feed(:made(stage)) }
+    insertion.feed(:broke(pulled))
+    for stage in Stage.all { insertion.feed(:broke(stage)) }
+    expect insertion.finish() == :unwound(:pulled(pulled), [])
+  })
+}
+
 test "finishing partway in unwinds the card" {
   runs.keeping(() => {
     var insertion = shelf_handlers().begin()
@@ -145,6 +211,29 @@ test "an undo that fails is reported, and the others still run" {
   expect outcome is :unwound(_, failed_undos)
     and failed_undos == [FailedUndo { stage: :ground, fault: Fault { reason: "undo latch" } }]
   expect Shelf.take_jobs() == "shield, ground, precharge, undo latch, undo ground, undo shield"
+}
+
+fn failed_undo(stage: Stage, reason: Str) -> FailedUndo {
+  FailedUndo { stage, fault: Fault { reason } }
+}
+
+test "every undo that fails is reported, in the order that they ran" {
+  for job in ["signals", "undo power", "undo fan", "undo relay", "undo ground"] {
+    Shelf.break_job(job)
+  }
+
+  outcome = runs.keeping(() => {
+    var handlers = shelf_handlers()
+    for part in ["fan", "lamp", "relay"] { handlers.on_undo(:power, () => work("undo {part}")) }
+    slide_in(handlers)
+  })
+
+  expect outcome == :unwound(:action_failed(:signals, Fault { reason: "signals" }), [
+    failed_undo(:power, "undo relay"),
+    failed_undo(:power, "undo fan"),
+    failed_undo(:power, "undo power"),
+    failed_undo(:ground, "undo ground"),
+  ])
 }
 
 test "a report reads as a sentence" {
