@@ -264,13 +264,19 @@ test "undos can still wait once a deadline has interrupted an action" {
   expect Shelf.take_jobs() == "shield, ground, undo ground, undo shield"
 }
 
-// A slow, plain version of the rules, which keeps a stack of the stages to undo.
+// A handler that's added after those of `shelf_handlers`. Its job is named for its position.
+type Extra = action(Stage) | undo(Stage)
+
+// A slow, plain version of the rules, which keeps a stack of the undos to run.
 type Model {
+  extras: List<Extra>,
   broken: List<Text>,
   millivolts: Int,
   made: Set<Stage> = Set(),
-  stack: List<Stage> = [],
-  is_unwound: Bool = false,
+  completed: Set<Stage> = Set(),
+  stack: List<(Stage, Text)> = [],
+  cause: Cause? = none,
+  failed_undos: List<FailedUndo> = [],
   jobs: List<Text> = [],
 }
 
@@ -279,51 +285,113 @@ fn Model.attempt(edit self, job: Str) -> Bool {
   not @broken.has(job)
 }
 
-fn Model.unwind(edit self) {
-  @is_unwound = true
-  while @stack.pop() is some(stage) { @jobs.push("undo {stage.name}") }
+fn Model.extra_jobs(self, wanted: Extra) -> List<Text> {
+  var jobs = List<Text>()
+  for at, extra in @extras {
+    if extra == wanted { jobs.push("extra {at}") }
+  }
+
+  jobs
+}
+
+fn Model.unwind(edit self, cause: Cause) {
+  if @cause is none { @cause = cause }
+  while @stack.pop() is some((stage, job)) {
+    if not @attempt(job) { @failed_undos.push(failed_undo(stage, job)) }
+  }
+}
+
+// Returns what stopped the stage from completing, if anything did.
+fn Model.run(edit self, stage: Stage) -> Cause? {
+  if stage is :power {
+    if not @attempt("read") { return :voltage_unreadable(Fault { reason: "read" }) }
+    if not (11_400 <= @millivolts <= 12_600) { return :out_of_tolerance(@millivolts) }
+  }
+
+  for job in ["{stage.name}"] + @extra_jobs(:action(stage)) {
+    if not @attempt(job) { return :action_failed(stage, Fault { reason: job }) }
+  }
+
+  _ = @completed.add(stage)
+  for job in ["undo {stage.name}"] + @extra_jobs(:undo(stage)) { @stack.push((stage, job)) }
+  none
 }
 
 fn Model.feed(edit self, event: Event) {
   match event {
     :made(stage) => _ = @made.add(stage)
-    :broke(stage) => if @made.has(stage) { @unwind() }
+    :broke(stage) => if @made.has(stage) { @unwind(:pulled(stage)) }
   }
 
   for stage in [Stage.shield, :ground, :precharge, :power, :signals] {
-    if @is_unwound or not @made.has(stage) { return }
-    if @stack.has(stage) { continue }
-    may_start = stage is not :power or (@attempt("read") and 11_400 <= @millivolts <= 12_600)
-    if may_start and @attempt(stage.name) { @stack.push(stage) } else { @unwind() }
+    if @cause is not none or not @made.has(stage) { return }
+    if @completed.has(stage) { continue }
+    if @run(stage) is some(cause) { @unwind(cause) }
   }
 }
 
 fn Model.status(self) -> Status {
-  if @is_unwound { :unwound } else if @stack.size == 5 { :mated } else { :mating }
+  if @cause is not none { :unwound } else if @completed.size == 5 { :mated } else { :mating }
+}
+
+fn Model.finish(edit self) -> Outcome {
+  if @status() is :mating { @unwind(:abandoned) }
+  if @cause is some(cause) { :unwound(cause, @failed_undos) } else { :mated }
 }
 
 // Feeds the events to an insertion and to the model, and compares what they do after each one.
-fn compare_with_model(events: [Event], broken: [Text], millivolts: Int) {
+// The controller calls `unwind` just after the event at `eject_at`, if there is one.
+fn compare_with_model(
+  events: [Event],
+  broken: [Text],
+  millivolts: Int,
+  extras: [Extra] = [],
+  eject_at: Int? = none,
+) {
   for job in broken { Shelf.break_job(job) }
   Shelf.set_voltage(millivolts)
   runs.keeping(() => {
-    var insertion = shelf_handlers().begin(), model = Model { broken, millivolts }
-    for event in events {
+    var handlers = shelf_handlers()
+    for at, extra in extras {
+      match extra {
+        :action(stage) => handlers.on(stage, () => work("extra {at}"))
+        :undo(stage) => handlers.on_undo(stage, () => work("extra {at}"))
+      }
+    }
+
+    var insertion = handlers.begin(), model = Model { extras, broken, millivolts }
+    for at, event in events {
       insertion.feed(event)
       model.feed(event)
       expect Shelf.take_jobs() == replace(edit model.jobs, []).join(", ")
       expect insertion.status() == model.status()
+
+      if eject_at == at {
+        insertion.unwind()
+        model.unwind(:abandoned)
+        expect Shelf.take_jobs() == replace(edit model.jobs, []).join(", ")
+        expect insertion.status() == :unwound
+      }
     }
 
-    if model.status() is :mating { model.unwind() }
-    expect (insertion.finish() is :mated) == (model.status() is :mated)
+    expect insertion.finish() == model.finish()
     expect Shelf.take_jobs() == model.jobs.join(", ")
   })
 }
 
-type Job = action(Stage) | undo(Stage) | reading
+type Position = Int where 0 <= it <= 12
+type Job = action(Stage) | undo(Stage) | reading | extra(Position)
 type Jobs = List<Job> where it.size <= 3
 type Millivolts = Int where 11_000 <= it <= 13_000
+
+fn Job.text(self) -> Text {
+  match self {
+    :action(stage) => "{stage.name}"
+    :undo(stage) => "undo {stage.name}"
+    :reading => "read"
+    :extra(at) => "extra {at}"
+  }
+}
 
 test "any events and failures agree with the model" (
   first: List<Stage>,
@@ -331,14 +399,18 @@ test "any events and failures agree with the model" (
   broken: Jobs,
   millivolts: Millivolts,
 ) {
-  names = broken.map(job => match job {
-    :action(stage) => "{stage.name}"
-    :undo(stage) => "undo {stage.name}"
-    :reading => "read"
-  })
-
   // Random events soon pull the card, so some contacts are made first.
-  compare_with_model(first.map(Event.made) + rest, names, millivolts)
+  compare_with_model(first.map(Event.made) + rest, broken.map(job => job.text()), millivolts)
+}
+
+test "any handlers, and an eject at any time, agree with the model" (
+  extras: List<Extra>,
+  broken: List<Job>,
+  rest: List<Event>,
+  eject_at: Position?,
+) {
+  events = Stage.all.map(Event.made) + rest
+  compare_with_model(events, broken.map(job => job.text()), 12_000, extras, eject_at)
 }
 
 test "a pull at any depth, with any one failure, agrees with the model" {
@@ -347,6 +419,15 @@ test "a pull at any depth, with any one failure, agrees with the model" {
   events = made.map(Event.made) + [Event.broke(each(Stage.all))] + Stage.all.map(Event.made)
   broken = each("", "shield", "ground", "precharge", "read", "power", "signals", "undo ground")
   compare_with_model(events, [broken], each(12_000, 0))
+}
+
+test "any set of failed undos, after an eject at any depth, agrees with the model" {
+  var broken = List<Text>()
+  for stage in Stage.all {
+    if each(false, true) { broken.push("undo {stage.name}") }
+  }
+
+  compare_with_model(Stage.all.map(Event.made), broken, 12_000, eject_at: each(0..5))
 }
 
 test "slots that mate at the same time don't affect each other" {
