@@ -213,6 +213,86 @@ test "an undo that fails is reported, and the others still run" {
   expect Shelf.take_jobs() == "shield, ground, precharge, undo latch, undo ground, undo shield"
 }
 
+test "handlers that are added after begin only apply to later insertions" {
+  runs.keeping(() => {
+    var handlers = shelf_handlers()
+    var first = handlers.begin()
+    handlers.on(:shield, () => work("lamp"))
+    first.feed(:made(:shield))
+    handlers.on_undo(:shield, () => work("undo lamp"))
+    expect first.finish() == :unwound(:abandoned, [])
+    expect Shelf.take_jobs() == "shield, undo shield"
+
+    var second = handlers.begin()
+    second.feed(:made(:shield))
+    expect second.finish() == :unwound(:abandoned, [])
+    expect Shelf.take_jobs() == "shield, lamp, undo lamp, undo shield"
+  })
+}
+
+test "a second insertion doesn't rely on the first one's voltage" {
+  runs.keeping(() => {
+    handlers = shelf_handlers()
+    expect slide_in(handlers) == :mated
+    _ = Shelf.take_jobs()
+
+    Shelf.set_voltage(0)
+    expect slide_in(handlers) == :unwound(:out_of_tolerance(0), [])
+    expect Shelf.take_jobs() == unwound_at_reading
+  })
+}
+
+test "a second insertion starts afresh after one that failed" {
+  Shelf.break_job("undo ground")
+  Shelf.set_voltage(0)
+  runs.keeping(() => {
+    handlers = shelf_handlers()
+    expect slide_in(handlers)
+      == :unwound(:out_of_tolerance(0), [failed_undo(:ground, "undo ground")])
+    _ = Shelf.take_jobs()
+
+    Shelf.set_voltage(12_000)
+    var second = handlers.begin()
+    second.feed(:made(:shield))
+    expect Shelf.take_jobs() == "shield"
+    expect second.finish() == :unwound(:abandoned, [])
+    expect Shelf.take_jobs() == "undo shield"
+
+    expect slide_in(handlers) == :mated
+    expect Shelf.take_jobs() == "shield, ground, precharge, read, power, signals"
+  })
+}
+
+test "two open insertions from the same handlers keep their own stages" {
+  runs.keeping(() => {
+    handlers = shelf_handlers()
+    var first = handlers.begin(), second = handlers.begin()
+    first.feed(:made(:shield))
+    second.feed(:made(:ground))
+    expect Shelf.take_jobs() == "shield"
+
+    second.feed(:broke(:ground))
+    first.feed(:made(:ground))
+    expect second.finish() == :unwound(:pulled(:ground), [])
+    expect Shelf.take_jobs() == "ground"
+    expect first.finish() == :unwound(:abandoned, [])
+    expect Shelf.take_jobs() == "undo ground, undo shield"
+  })
+}
+
+test "polling a mated card runs nothing, and doesn't read the voltage again" {
+  runs.keeping(() => {
+    var insertion = shelf_handlers().begin()
+    for stage in Stage.all { insertion.feed(:made(stage)) }
+    _ = Shelf.take_jobs()
+
+    Shelf.set_voltage(0)
+    for stage in Stage.all { insertion.feed(:made(stage)) }
+    expect insertion.finish() == :mated
+    expect Shelf.take_jobs() == ""
+  })
+}
+
 fn failed_undo(stage: Stage, reason: Str) -> FailedUndo {
   FailedUndo { stage, fault: Fault { reason } }
 }
