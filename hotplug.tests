@@ -324,8 +324,8 @@ test "a report reads as a sentence" {
 }
 
 // A job that has to wait for the hardware, and fails if that wait is interrupted.
-fn slow_work(job: Str) {
-  if tasks.sleep(10ms) is not :woke { fail Fault { reason: "interrupted" } }
+fn slow_work(job: Str, time: Duration = 10ms) {
+  if tasks.sleep(time) is not :woke { fail Fault { reason: "interrupted" } }
   work(job)
 }
 
@@ -342,6 +342,114 @@ test "undos can still wait once a deadline has interrupted an action" {
 
   expect outcome == :unwound(:action_failed(:precharge, Fault { reason: "interrupted" }), [])
   expect Shelf.take_jobs() == "shield, ground, undo ground, undo shield"
+}
+
+// Handlers whose undos each wait for a time, and whose signals action hangs until it's interrupted.
+// They have a last undo that doesn't wait.
+fn hanging_handlers(undo_time: Duration) -> Handlers {
+  var handlers = Handlers.new(twelve_volts, () => 12_000)
+  handlers.on(:signals, () => slow_work("signals", 1h))
+  handlers.on_undo(:shield, () => work("undo lamp"))
+  for stage in Stage.all {
+    handlers.on_undo(stage, () => slow_work("undo {stage.name}", undo_time))
+  }
+
+  handlers
+}
+
+type Interruption = deadline | cancel
+
+// Slides a card in, in a task that's interrupted after a second.
+fn slide_in_interrupted(handlers: Handlers, interruption: Interruption) -> Outcome {
+  match interruption {
+    :deadline => tasks.limit_waits(1s, () => slide_in(handlers))
+    :cancel => tasks.cancel_when(() => slide_in(handlers), () => { _ = tasks.sleep(1s) })
+  }
+}
+
+const signals_interrupted = Cause.action_failed(:signals, Fault { reason: "interrupted" })
+
+test "undos can wait for nearly 5 seconds after a cancel or a deadline" {
+  interruption = each(Interruption.all)
+  outcome = runs.keeping(() => slide_in_interrupted(hanging_handlers(1245ms), interruption))
+  expect outcome == :unwound(signals_interrupted, [])
+  expect Shelf.take_jobs() == "undo power, undo precharge, undo ground, undo shield, undo lamp"
+}
+
+test "the undos share those 5 seconds, and the rest still run once they're up" {
+  interruption = each(Interruption.all)
+  start = Clock.monotonic()
+  outcome = runs.keeping(() => slide_in_interrupted(hanging_handlers(2s), interruption))
+  expect 6s <= Clock.monotonic() - start <= 6s + 10ms
+  expect outcome == :unwound(signals_interrupted, [
+    failed_undo(:ground, "interrupted"),
+    failed_undo(:shield, "interrupted"),
+  ])
+
+  expect Shelf.take_jobs() == "undo power, undo precharge, undo lamp"
+}
+
+test "the 5 seconds count from the deadline, and not from the first undo" {
+  outcome = runs.keeping(() => {
+    var handlers = Handlers.new(twelve_volts, () => 12_000)
+    handlers.on_undo(:shield, () => slow_work("undo shield", 1500ms))
+    handlers.on_undo(:ground, () => slow_work("undo ground", 1500ms))
+    handlers.on(:precharge, () => {
+      // It puts back its own work for 3 of those seconds.
+      slow_work("precharge", 1h) catch fault {
+        as_cleanup(() => slow_work("discharge", 3s))
+        fail fault
+      }
+    })
+
+    slide_in_interrupted(handlers, :deadline)
+  })
+
+  expect outcome is :unwound(_, failed_undos)
+    and failed_undos == [failed_undo(:shield, "interrupted")]
+  expect Shelf.take_jobs() == "discharge, undo ground"
+}
+
+test "an undo that's already waiting isn't interrupted by a cancel or a deadline" {
+  interruption = each(Interruption.all)
+  Shelf.break_job("ground")
+  outcome = runs.keeping(() => {
+    var handlers = shelf_handlers()
+    handlers.on_undo(:shield, () => slow_work("discharge", 3s))
+    slide_in_interrupted(handlers, interruption)
+  })
+
+  expect outcome == :unwound(:action_failed(:ground, Fault { reason: "ground" }), [])
+  expect Shelf.take_jobs() == "shield, ground, discharge, undo shield"
+}
+
+test "undos have no time limit unless their task is interrupted" {
+  Shelf.break_job("ground")
+  outcome = runs.keeping(() => {
+    var handlers = shelf_handlers()
+    handlers.on_undo(:shield, () => slow_work("discharge", 1h))
+    slide_in(handlers)
+  })
+
+  expect outcome == :unwound(:action_failed(:ground, Fault { reason: "ground" }), [])
+  expect Shelf.take_jobs() == "shield, ground, discharge, undo shield"
+}
+
+test "power stays off if the reader is interrupted while the voltage settles" {
+  interruption = each(Interruption.all)
+  outcome = runs.keeping(() => {
+    var handlers = Handlers.new(twelve_volts, () => {
+      slow_work("settle", 2s)
+      12_000
+    })
+
+    handlers.on(:power, () => work("power"))
+    handlers.on_undo(:precharge, () => slow_work("undo precharge"))
+    slide_in_interrupted(handlers, interruption)
+  })
+
+  expect outcome == :unwound(:voltage_unreadable(Fault { reason: "interrupted" }), [])
+  expect Shelf.take_jobs() == "undo precharge"
 }
 
 // A handler that's added after those of `shelf_handlers`. Its job is named for its position.
