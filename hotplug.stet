@@ -9,6 +9,10 @@ must only panic explicitly
 
 import ./plan { Plan }
 
+// The claims here and in proved.stet would miss a handler that was reached in some other way.
+claim never uses Handlers.run_action except [Handlers.run_stage]
+claim never uses Handlers.run_stage except [Insertion.feed, Insertion.unwind]
+
 pub type Stage = plan.Stage
 pub type Event = plan.Event
 pub type Tolerance = plan.Tolerance
@@ -48,7 +52,25 @@ pub fn Handlers.on_undo(edit self, stage: Stage, take undo: Action) {
 }
 
 fn Handlers.run_stage(self, stage: Stage) fails Fault {
-  for action in @stages[Int(stage)].actions { action() }
+  // Its actions start in order, once each, and none starts after one has failed.
+  claim before Handlers.run_action(_, of, at) { of == stage and is_next_action(stage, at) }
+
+  // It succeeds only if they all did, and otherwise fails with the fault of the one that didn't.
+  claim fails == Handlers.run_action failed
+  claim if succeeds { all_actions_succeeded(self, stage) }
+  claim every Handlers.run_action failed fault { fails fault }
+
+  // No other stage's action is run.
+  claim every Handlers.run_action(_, of, _) returned _ { of == stage }
+
+  for at in 0..@stages[Int(stage)].actions.size { @run_action(stage, at) }
+}
+
+// A claim can't name a stored handler, so each kind is only called by a function that it can name.
+fn Handlers.run_action(self, stage: Stage, at: Size) fails Fault {
+  proved require at < @actions(stage).size
+
+  @stages[Int(stage)].actions[at]()
 }
 
 fn Handlers.undo_stage(self, stage: Stage) -> List<FailedUndo> {
@@ -160,9 +182,11 @@ fn advance(handlers: Handlers, edit plan: Plan, edit failed_undos: List<FailedUn
   claim before Handlers.run_stage(_, stage) { may_run(start, stage) }
   claim before Handlers.undo_stage(_, stage) { may_undo(start, stage) }
   claim matches_calls(start, plan) and plan.next_step() == :wait
+  claim stages_match_actions(handlers)
 
   loop {
     invariant matches_calls(start, plan)
+    invariant stages_match_actions(handlers)
     decreases plan.steps_left()
 
     match plan.next_step() {

@@ -1,6 +1,6 @@
 // This file is only here for its proofs. Its claims are about the handlers that are really called
 // over the whole life of an insertion, whatever the controller does and whichever handlers fail.
-import ./hotplug { Event, Handlers, Outcome, Stage }
+import ./hotplug { Event, Handlers, Outcome, Stage, all_actions_succeeded, is_next_action }
 
 pub type Command = feed(Event) | unwind
 
@@ -24,6 +24,30 @@ pub fn whole_insertion(handlers: Handlers, commands: [Command]) -> Outcome {
     if stage is :power {
       last Handlers.read_voltage returned millivolts and handlers.tolerance.allows(millivolts)
     }
+  }
+
+  // No action starts until every action of every earlier stage has succeeded.
+  claim before Handlers.run_action(_, stage, _) {
+    every earlier: Stage {
+      if Int(earlier) < Int(stage) { all_actions_succeeded(handlers, earlier) }
+    }
+  }
+
+  // A stage's actions start in order, once each, and never after a failure or an unwind.
+  claim before Handlers.run_action(_, stage, at) {
+    is_next_action(stage, at) and Handlers.undo_stage never called
+  }
+
+  // No action of power, or of any stage after it, starts on a bad voltage.
+  claim before Handlers.run_action(_, stage, _) {
+    if stage is :power | :signals {
+      last Handlers.read_voltage returned millivolts and handlers.tolerance.allows(millivolts)
+    }
+  }
+
+  // A card isn't called mated unless every action that was registered has succeeded.
+  claim if result is :mated {
+    every stage: Stage { all_actions_succeeded(handlers, stage) }
   }
 
   // Only a stage that completed is undone, only once, and only after every newer one.

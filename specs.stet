@@ -57,7 +57,9 @@ spec fn matches_calls(start: Plan, plan: Plan) -> Bool {
 
 // The same for a whole insertion, from when these handlers began it.
 internal spec fn Insertion.matches_calls(self, handlers: Handlers) -> Bool {
-  @plan.tolerance == handlers.tolerance
+  identical(@handlers, handlers)
+    and stages_match_actions(handlers)
+    and @plan.tolerance == handlers.tolerance
     and (@plan.is_stopped()
       or (Handlers.run_stage never failed and Handlers.undo_stage never called))
     and (@plan.accepted_millivolts is none
@@ -66,4 +68,28 @@ internal spec fn Insertion.matches_calls(self, handlers: Handlers) -> Bool {
       @plan.has_completed(stage) == (Handlers.run_stage(stage: stage) returned _)
         and @plan.is_undone(stage) == (Handlers.undo_stage(stage: stage) called)
     }
+}
+
+internal spec fn Handlers.actions(self, stage: Stage) -> [Action] { @stages[Int(stage)].actions }
+
+internal spec fn all_actions_succeeded(handlers: Handlers, stage: Stage) -> Bool {
+  every at in 0..handlers.actions(stage).size { Handlers.run_action(_, stage, at) returned _ }
+}
+
+// A stage succeeds only if all of its actions did, and fails only if one of them did.
+spec fn stages_match_actions(handlers: Handlers) -> Bool {
+  (Handlers.run_stage failed) == (Handlers.run_action failed)
+    and every stage: Stage {
+      Handlers.run_stage(stage: stage) never returned _ or all_actions_succeeded(handlers, stage)
+    }
+    and (Handlers.run_action failed or every stage: Stage {
+      Handlers.run_stage(stage: stage) returned _ or Handlers.run_action(stage: stage) never called
+    })
+}
+
+// The stage's earlier actions have succeeded, this one hasn't started, and no action has failed.
+internal spec fn is_next_action(stage: Stage, at: Size) -> Bool {
+  Handlers.run_action never failed
+    and Handlers.run_action(_, stage, at) never called
+    and every earlier in 0..at { Handlers.run_action(_, stage, earlier) returned _ }
 }
