@@ -11,7 +11,9 @@ import ./plan { Plan }
 
 // The claims here and in proved.stet would miss a handler that was reached in some other way.
 claim never uses Handlers.run_action except [Handlers.run_stage]
+claim never uses Handlers.run_undo except [Handlers.undo_stage]
 claim never uses Handlers.run_stage except [Insertion.feed, Insertion.unwind]
+claim never uses Handlers.undo_stage except [Insertion.feed, Insertion.unwind]
 
 pub type Stage = plan.Stage
 pub type Event = plan.Event
@@ -74,13 +76,25 @@ fn Handlers.run_action(self, stage: Stage, at: Size) fails Fault {
 }
 
 fn Handlers.undo_stage(self, stage: Stage) -> List<FailedUndo> {
+  // Its undos run last to first, once each, and all of them run whichever fail.
+  claim before Handlers.run_undo(_, of, at) { of == stage and is_next_undo(self, stage, at) }
+  claim every of: Stage {
+    if of == stage { all_undos_ran(self, of) } else { Handlers.run_undo(stage: of) never called }
+  }
+
   var failures = List<FailedUndo>()
-  for undo in reverse @stages[Int(stage)].undos {
-    // A cancel or a deadline that interrupted an action mustn't interrupt the undos as well.
-    as_cleanup(() => undo()) catch fault { failures.push(FailedUndo { stage, fault }) }
+  for at in reverse 0..@stages[Int(stage)].undos.size {
+    @run_undo(stage, at) catch fault { failures.push(FailedUndo { stage, fault }) }
   }
 
   failures
+}
+
+fn Handlers.run_undo(self, stage: Stage, at: Size) fails Fault {
+  proved require at < @undos(stage).size
+
+  // A cancel or a deadline that interrupted an action mustn't interrupt the undos as well.
+  as_cleanup(() => @stages[Int(stage)].undos[at]())
 }
 
 fn Handlers.read_voltage(self) -> Int fails Fault { @read_precharge() }
@@ -182,11 +196,11 @@ fn advance(handlers: Handlers, edit plan: Plan, edit failed_undos: List<FailedUn
   claim before Handlers.run_stage(_, stage) { may_run(start, stage) }
   claim before Handlers.undo_stage(_, stage) { may_undo(start, stage) }
   claim matches_calls(start, plan) and plan.next_step() == :wait
-  claim stages_match_actions(handlers)
+  claim stages_match_actions(handlers) and stages_match_undos(handlers)
 
   loop {
     invariant matches_calls(start, plan)
-    invariant stages_match_actions(handlers)
+    invariant stages_match_actions(handlers) and stages_match_undos(handlers)
     decreases plan.steps_left()
 
     match plan.next_step() {

@@ -1,6 +1,9 @@
 // This file is only here for its proofs. Its claims are about the handlers that are really called
 // over the whole life of an insertion, whatever the controller does and whichever handlers fail.
-import ./hotplug { Event, Handlers, Outcome, Stage, all_actions_succeeded, is_next_action }
+import ./hotplug {
+  Event, Handlers, Outcome, Stage, all_actions_succeeded, all_undos_ran, is_next_action,
+  is_next_undo,
+}
 
 pub type Command = feed(Event) | unwind
 
@@ -54,6 +57,25 @@ pub fn whole_insertion(handlers: Handlers, commands: [Command]) -> Outcome {
   claim before Handlers.undo_stage(_, stage) {
     has_succeeded(stage) and not is_undone(stage) and every newer: Stage {
       if Int(newer) > Int(stage) and has_succeeded(newer) { is_undone(newer) }
+    }
+  }
+
+  // An undo only runs if all of its stage's actions succeeded, and after those of every newer stage
+  // that completed. A stage's undos run last to first, once each.
+  claim before Handlers.run_undo(_, stage, at) {
+    has_succeeded(stage)
+      and all_actions_succeeded(handlers, stage)
+      and is_next_undo(handlers, stage, at)
+      and every newer: Stage {
+        if Int(newer) > Int(stage) and has_succeeded(newer) { all_undos_ran(handlers, newer) }
+      }
+  }
+
+  // No undo of a completed stage is left out of an unwind, and a mated card has had none run.
+  claim every stage: Stage {
+    match result {
+      :mated => Handlers.run_undo(stage: stage) never called
+      :unwound(_, _) => not has_succeeded(stage) or all_undos_ran(handlers, stage)
     }
   }
 

@@ -59,6 +59,7 @@ spec fn matches_calls(start: Plan, plan: Plan) -> Bool {
 internal spec fn Insertion.matches_calls(self, handlers: Handlers) -> Bool {
   identical(@handlers, handlers)
     and stages_match_actions(handlers)
+    and stages_match_undos(handlers)
     and @plan.tolerance == handlers.tolerance
     and (@plan.is_stopped()
       or (Handlers.run_stage never failed and Handlers.undo_stage never called))
@@ -71,6 +72,7 @@ internal spec fn Insertion.matches_calls(self, handlers: Handlers) -> Bool {
 }
 
 internal spec fn Handlers.actions(self, stage: Stage) -> [Action] { @stages[Int(stage)].actions }
+internal spec fn Handlers.undos(self, stage: Stage) -> [Action] { @stages[Int(stage)].undos }
 
 internal spec fn all_actions_succeeded(handlers: Handlers, stage: Stage) -> Bool {
   every at in 0..handlers.actions(stage).size { Handlers.run_action(_, stage, at) returned _ }
@@ -92,4 +94,24 @@ internal spec fn is_next_action(stage: Stage, at: Size) -> Bool {
   Handlers.run_action never failed
     and Handlers.run_action(_, stage, at) never called
     and every earlier in 0..at { Handlers.run_action(_, stage, earlier) returned _ }
+}
+
+internal spec fn all_undos_ran(handlers: Handlers, stage: Stage) -> Bool {
+  every at in 0..handlers.undos(stage).size { Handlers.run_undo(_, stage, at) called }
+}
+
+// Undoing a stage runs all of its undos, and nothing else runs any.
+spec fn stages_match_undos(handlers: Handlers) -> Bool {
+  every stage: Stage {
+    (Handlers.undo_stage(stage: stage) never called or all_undos_ran(handlers, stage))
+      and (Handlers.undo_stage(stage: stage) called or Handlers.run_undo(stage: stage) never called)
+  }
+}
+
+// The undos that were added to the stage after this one have run, and this one hasn't.
+internal spec fn is_next_undo(handlers: Handlers, stage: Stage, at: Size) -> Bool {
+  Handlers.run_undo(_, stage, at) never called
+    and every newer in at + 1..handlers.undos(stage).size {
+      Handlers.run_undo(_, stage, newer) called
+    }
 }
