@@ -82,8 +82,12 @@ fn Handlers.undo_stage(self, stage: Stage) -> List<FailedUndo> {
     if of == stage { all_undos_ran(self, of) } else { Handlers.run_undo(stage: of) never called }
   }
 
+  claim reports_failed_undos([], result)
+
   var failures = List<FailedUndo>()
   for at in reverse 0..@stages[Int(stage)].undos.size {
+    invariant reports_failed_undos([], failures)
+
     @run_undo(stage, at) catch fault { failures.push(FailedUndo { stage, fault }) }
   }
 
@@ -197,10 +201,12 @@ fn advance(handlers: Handlers, edit plan: Plan, edit failed_undos: List<FailedUn
   claim before Handlers.undo_stage(_, stage) { may_undo(start, stage) }
   claim matches_calls(start, plan) and plan.next_step() == :wait
   claim stages_match_actions(handlers) and stages_match_undos(handlers)
+  claim reports_failed_undos(old failed_undos, failed_undos)
 
   loop {
     invariant matches_calls(start, plan)
     invariant stages_match_actions(handlers) and stages_match_undos(handlers)
+    invariant reports_failed_undos(old failed_undos, failed_undos)
     decreases plan.steps_left()
 
     match plan.next_step() {

@@ -316,6 +316,18 @@ test "every undo that fails is reported, in the order that they ran" {
   ])
 }
 
+test "undos that fail in the same way are each reported" {
+  for job in ["ground", "undo shield"] { Shelf.break_job(job) }
+  outcome = runs.keeping(() => {
+    var handlers = shelf_handlers()
+    handlers.on_undo(:shield, () => work("undo shield"))
+    slide_in(handlers)
+  })
+
+  failed = failed_undo(:shield, "undo shield")
+  expect outcome is :unwound(_, failed_undos) and failed_undos == [failed, failed]
+}
+
 test "a report reads as a sentence" {
   fault = Fault { reason: "no answer" }
   expect "{FailedUndo { stage: :power, fault }}" == "a power undo failed: no answer"

@@ -2,7 +2,7 @@
 // over the whole life of an insertion, whatever the controller does and whichever handlers fail.
 import ./hotplug {
   Event, Handlers, Outcome, Stage, all_actions_succeeded, all_undos_ran, is_next_action,
-  is_next_undo,
+  is_next_undo, reports_failed_undos,
 }
 
 pub type Command = feed(Event) | unwind
@@ -78,6 +78,9 @@ pub fn whole_insertion(handlers: Handlers, commands: [Command]) -> Outcome {
       :unwound(_, _) => not has_succeeded(stage) or all_undos_ran(handlers, stage)
     }
   }
+
+  // Every undo that failed is reported, with its stage and fault, and no other is.
+  claim if result is :unwound(_, failed_undos) { reports_failed_undos([], failed_undos) }
 
   // It ends fully mated or fully unwound, and the outcome says which.
   claim every stage: Stage {

@@ -60,6 +60,7 @@ internal spec fn Insertion.matches_calls(self, handlers: Handlers) -> Bool {
   identical(@handlers, handlers)
     and stages_match_actions(handlers)
     and stages_match_undos(handlers)
+    and reports_failed_undos([], @failed_undos)
     and @plan.tolerance == handlers.tolerance
     and (@plan.is_stopped()
       or (Handlers.run_stage never failed and Handlers.undo_stage never called))
@@ -114,4 +115,17 @@ internal spec fn is_next_undo(handlers: Handlers, stage: Stage, at: Size) -> Boo
     and every newer in at + 1..handlers.undos(stage).size {
       Handlers.run_undo(_, stage, newer) called
     }
+}
+
+// The report has what it had at the start, each undo that has failed since, and nothing else.
+internal spec fn reports_failed_undos(start: [FailedUndo], report: [FailedUndo]) -> Bool {
+  every failed: FailedUndo {
+    report.has(failed) == (start.has(failed) or has_undo_failed(failed))
+  }
+}
+
+spec fn has_undo_failed(failed: FailedUndo) -> Bool {
+  any Handlers.run_undo(_, stage, _) failed fault {
+    failed.stage == stage and failed.fault == fault
+  }
 }
