@@ -160,6 +160,13 @@ pub fn Insertion.feed(edit self, event: Event) uses tasks {
     every stage: Stage { is_undone(start, stage) == has_completed(start, stage) }
   }
 
+  // The cause is the first thing that went wrong, and a pull names the contact that broke.
+  claim if event is :broke(stage) and is_pull and not start.is_stopped() {
+    @plan.cause == :pulled(stage)
+  } else {
+    has_true_cause(start, @plan)
+  }
+
   // Otherwise a stage is only held back by an open contact, its own or an earlier one.
   claim every stage: Stage {
     @status() is :unwound
@@ -174,6 +181,7 @@ pub fn Insertion.feed(edit self, event: Event) uses tasks {
 // Undoes the completed stages now, as for an eject button or a card that has stalled.
 pub fn Insertion.unwind(edit self) uses tasks {
   claim @status() is :unwound and Handlers.run_stage never called
+  claim @plan.cause == ((old @plan).cause else :abandoned)
   claim every stage: Stage {
     is_undone(old @plan, stage) == (old @plan).has_completed(stage)
   }
@@ -185,6 +193,7 @@ pub fn Insertion.unwind(edit self) uses tasks {
 // Ends the insertion. A mated card is left running, and one that's partway in is unwound.
 pub fn Insertion.finish(take self) -> Outcome uses tasks {
   claim (result is :mated) == ((old self).status() is :mated)
+  claim if result is :unwound(cause, _) { cause == ((old self).plan.cause else :abandoned) }
 
   var insertion = take self
   if insertion.status() is :mating { insertion.unwind() }
@@ -201,12 +210,12 @@ fn advance(handlers: Handlers, edit plan: Plan, edit failed_undos: List<FailedUn
   claim before Handlers.undo_stage(_, stage) { may_undo(start, stage) }
   claim matches_calls(start, plan) and plan.next_step() == :wait
   claim stages_match_actions(handlers) and stages_match_undos(handlers)
-  claim reports_failed_undos(old failed_undos, failed_undos)
+  claim reports_failed_undos(old failed_undos, failed_undos) and has_true_cause(start, plan)
 
   loop {
     invariant matches_calls(start, plan)
     invariant stages_match_actions(handlers) and stages_match_undos(handlers)
-    invariant reports_failed_undos(old failed_undos, failed_undos)
+    invariant reports_failed_undos(old failed_undos, failed_undos) and has_true_cause(start, plan)
     decreases plan.steps_left()
 
     match plan.next_step() {
