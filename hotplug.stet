@@ -37,7 +37,10 @@ pub type Handlers {
 
 // The reader is called once in each insertion, just before the power stage's actions.
 pub fn Handlers.new(tolerance: Tolerance, take read_precharge: VoltageReader) -> Handlers {
-  claim result.tolerance == tolerance
+  claim result.tolerance == tolerance and identical(result.read_precharge, old read_precharge)
+  claim every stage: Stage {
+    result.actions(stage).is_empty() and result.undos(stage).is_empty()
+  }
 
   Handlers { tolerance, read_precharge, stages: Stage.all.map(_ => StageHandlers {}) }
 }
@@ -45,11 +48,17 @@ pub fn Handlers.new(tolerance: Tolerance, take read_precharge: VoltageReader) ->
 // Adds an action to a stage. A stage's actions run in the order that they were added, until one
 // fails. That stage's undos won't run, so the action has to put back what the stage has done.
 pub fn Handlers.on(edit self, stage: Stage, take action: Action) {
+  claim identical(@actions(stage), (old self).actions(stage) + [old action])
+  claim identical(@undos(stage), (old self).undos(stage)) and @differs_only_at(stage, old self)
+
   @stages[Int(stage)].actions.push(action)
 }
 
 // Adds an undo to a stage. A stage's undos run last to first, and all run even if some fail.
 pub fn Handlers.on_undo(edit self, stage: Stage, take undo: Action) {
+  claim identical(@undos(stage), (old self).undos(stage) + [old undo])
+  claim identical(@actions(stage), (old self).actions(stage)) and @differs_only_at(stage, old self)
+
   @stages[Int(stage)].undos.push(undo)
 }
 

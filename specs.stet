@@ -75,6 +75,14 @@ internal spec fn Insertion.matches_calls(self, handlers: Handlers) -> Bool {
 internal spec fn Handlers.actions(self, stage: Stage) -> [Action] { @stages[Int(stage)].actions }
 internal spec fn Handlers.undos(self, stage: Stage) -> [Action] { @stages[Int(stage)].undos }
 
+spec fn Handlers.differs_only_at(self, stage: Stage, start: Handlers) -> Bool {
+  @tolerance == start.tolerance
+    and identical(@read_precharge, start.read_precharge)
+    and every other: Stage {
+      other == stage or identical(@stages[Int(other)], start.stages[Int(other)])
+    }
+}
+
 internal spec fn all_actions_succeeded(handlers: Handlers, stage: Stage) -> Bool {
   every at in 0..handlers.actions(stage).size { Handlers.run_action(_, stage, at) returned _ }
 }
