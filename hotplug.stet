@@ -14,6 +14,7 @@ claim never uses Handlers.run_action except [Handlers.run_stage]
 claim never uses Handlers.run_undo except [Handlers.undo_stage]
 claim never uses Handlers.run_stage except [Insertion.feed, Insertion.unwind]
 claim never uses Handlers.undo_stage except [Insertion.feed, Insertion.unwind]
+claim never uses Handlers.read_voltage except [Insertion.feed, Insertion.unwind]
 
 pub type Stage = plan.Stage
 pub type Event = plan.Event
@@ -161,6 +162,7 @@ pub fn Insertion.feed(edit self, event: Event) uses tasks {
   }
 
   claim before Handlers.run_stage(_, stage) { event == :made(stage) or start.is_made(stage) }
+  claim before Handlers.read_voltage(_) { event == :made(:power) or start.is_made(:power) }
 
   // A pull or a failure unwinds the card before this returns, and nothing else does.
   claim (@status() is :unwound) == (is_pull or has_trouble(start))
@@ -182,6 +184,10 @@ pub fn Insertion.feed(edit self, event: Event) uses tasks {
       or has_completed(start, stage)
       or any open: Stage { Int(open) <= Int(stage) and not @plan.is_made(open) }
   }
+
+  // The card is mated as soon as every stage has completed, and not before.
+  claim (@status() is :mated)
+    == (@status() is not :unwound and every stage: Stage { has_completed(start, stage) })
 
   @plan.observe(event)
   advance(@handlers, edit @plan, edit @failed_undos)
@@ -217,6 +223,7 @@ fn advance(handlers: Handlers, edit plan: Plan, edit failed_undos: List<FailedUn
 
   claim before Handlers.run_stage(_, stage) { may_run(start, stage) }
   claim before Handlers.undo_stage(_, stage) { may_undo(start, stage) }
+  claim before Handlers.read_voltage(_) { may_read(start) }
   claim matches_calls(start, plan) and plan.next_step() == :wait
   claim stages_match_actions(handlers) and stages_match_undos(handlers)
   claim reports_failed_undos(old failed_undos, failed_undos) and has_true_cause(start, plan)

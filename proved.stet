@@ -29,6 +29,11 @@ pub fn whole_insertion(handlers: Handlers, commands: [Command]) -> Outcome {
     }
   }
 
+  // The voltage is read only once, and that reading isn't from before precharge had succeeded.
+  claim before Handlers.read_voltage(_) {
+    Handlers.read_voltage never called and has_succeeded(:precharge)
+  }
+
   // No action starts until every action of every earlier stage has succeeded.
   claim before Handlers.run_action(_, stage, _) {
     every earlier: Stage {

@@ -35,6 +35,14 @@ spec fn may_run(start: Plan, stage: Stage) -> Bool {
     }
 }
 
+spec fn may_read(start: Plan) -> Bool {
+  start.is_made(:power)
+    and not has_trouble(start)
+    and has_completed(start, :precharge)
+    and start.accepted_millivolts is none
+    and Handlers.read_voltage never called
+}
+
 spec fn may_undo(start: Plan, stage: Stage) -> Bool {
   has_completed(start, stage) and not is_undone(start, stage) and every newer: Stage {
     if Int(newer) > Int(stage) and has_completed(start, newer) { is_undone(start, newer) }
@@ -64,6 +72,9 @@ internal spec fn Insertion.matches_calls(self, handlers: Handlers) -> Bool {
     and @plan.tolerance == handlers.tolerance
     and (@plan.is_stopped()
       or (Handlers.run_stage never failed and Handlers.undo_stage never called))
+    and (@plan.is_stopped()
+      or @plan.accepted_millivolts is not none
+      or Handlers.read_voltage never called)
     and (@plan.accepted_millivolts is none
       or (last Handlers.read_voltage returned millivolts and @plan.tolerance.allows(millivolts)))
     and every stage: Stage {
