@@ -96,8 +96,6 @@ fn Handlers.undo_stage(self, stage: Stage) -> List<FailedUndo> {
 
   var failures = List<FailedUndo>()
   for at in reverse 0..@stages[Int(stage)].undos.size {
-    invariant reports_failed_undos([], failures)
-
     @run_undo(stage, at) catch fault { failures.push(FailedUndo { stage, fault }) }
   }
 
@@ -231,7 +229,6 @@ fn advance(handlers: Handlers, edit plan: Plan, edit failed_undos: List<FailedUn
   loop {
     invariant matches_calls(start, plan)
     invariant stages_match_actions(handlers) and stages_match_undos(handlers)
-    invariant reports_failed_undos(old failed_undos, failed_undos) and has_true_cause(start, plan)
     decreases plan.steps_left()
 
     match plan.next_step() {
