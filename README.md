@@ -55,12 +55,26 @@ Actions, undos and the reader may use ports, wait, and `fail Fault { reason }`.
 - **A handler shouldn't panic,** since that loses the insertion and runs no undos.
 
 ## What's proved
-These hold for any events and any failures, as long as no handler panics or calls back into this package. proved.stet has the rules for a whole insertion.
-- A stage starts at most once, and only after every earlier stage has succeeded, so none is skipped.
-- A stage doesn't start before its contact has made, or after a failure or a pull.
-- The power stage starts only if the latest precharge reading was within the registered tolerance.
-- An unwind undoes exactly the stages that completed, newest first and once each.
-- An insertion finishes with every stage complete or with every completed stage undone, and its outcome says which.
-- A pull, a failure or a bad voltage unwinds the card before `feed` returns. Otherwise `feed` doesn't unwind it, and runs every stage whose own and earlier contacts are made.
+These hold for any events, any failures and any number of handlers, as long as no handler panics, hangs or calls back into this package. proved.stet has the rules for a whole insertion.
+- `on` and `on_undo` add a handler to the end of its own stage, and change nothing else. An insertion keeps the handlers that it began with.
+- No action starts until every action of every earlier stage has succeeded, so no stage is skipped. A stage's actions start in the order that they were added, and at most once each.
+- No action starts before its stage's contact has made, or after a failure or a pull.
+- The voltage is read at most once, after precharge has completed and the power contact has made. No power or signals action starts unless that reading was within the registered tolerance.
+- An unwind runs every undo of exactly the stages that completed, once each, even if some fail. The newest stage goes first, and a stage's undos run last to first.
+- An insertion finishes with every action having succeeded or with every completed stage undone, and its outcome says which.
+- A pull, a failure or a bad voltage unwinds the card before `feed` returns. Otherwise `feed` doesn't unwind it, runs every stage whose own and earlier contacts are made, and leaves it mated once all five have completed.
+- The reported cause is the first thing that went wrong, with the right stage, fault or reading.
+- Every undo that failed is reported with its stage and fault, and no other is.
 
-The proofs treat running a stage, and undoing one, as single steps. What happens inside those is only tested: that the handlers registered for that stage are called in order, that a failed action fails its stage, and that undos carry on after a failed undo, a cancel or a deadline. So are the reported cause and list of failed undos. The tests also compare insertions with a plain model of the rules.
+The compiler refuses a program that drops an insertion or finishes one twice, and test/misuse.sh checks that it does.
+
+**Where the proofs stop.** A claim can't name a stored handler. So the proofs are about the calls of three one-line functions in hotplug.stet, `run_action`, `run_undo` and `read_voltage`, each of which calls one handler. They wouldn't see new code that called a handler directly. They also don't say what your handlers do to the hardware, or that an undo works.
+
+## What's only tested
+- That those three functions call the right handler, and pass on its fault or its reading unchanged.
+- That the failed undos are listed in the order that they ran, with one entry for each, even if two are alike.
+- That undos can wait after a cancel or a deadline, for the 5 seconds that NOTES.md gives them.
+- That insertions don't affect each other, whether they share their handlers or run in tasks at the same time.
+- The wording of a cause and of a failed undo.
+
+The tests also compare each handler call, status and outcome with a plain model of the rules, over generated handlers, events, ejects and failures.

@@ -92,6 +92,7 @@ fn Handlers.undo_stage(self, stage: Stage) -> List<FailedUndo> {
     if of == stage { all_undos_ran(self, of) } else { Handlers.run_undo(stage: of) never called }
   }
 
+  // It returns each one that failed, and no other.
   claim reports_failed_undos([], result)
 
   var failures = List<FailedUndo>()
