@@ -1,4 +1,5 @@
 import runs
+import sim
 import tasks
 
 // Stands for the hardware. It records each job that it's given, and fails those that are broken.
@@ -462,6 +463,42 @@ test "power stays off if the reader is interrupted while the voltage settles" {
 
   expect outcome == :unwound(:voltage_unreadable(Fault { reason: "interrupted" }), [])
   expect Shelf.take_jobs() == "undo precharge"
+}
+
+const panicked = Fault { reason: "the work panicked" }
+
+test "an action that panics unwinds the stages before it, and not its own" {
+  sim.allow_panics(1)
+  outcome = runs.keeping(() => {
+    var handlers = shelf_handlers()
+    handlers.on(:signals, () => panic("a bug in the bus driver"))
+    slide_in(handlers)
+  })
+
+  expect outcome == :unwound(:action_failed(:signals, panicked), [])
+  expect Shelf.take_jobs()
+    == "shield, ground, precharge, read, power, signals, "
+      + "undo power, undo precharge, undo ground, undo shield"
+}
+
+test "an undo that's stopped for retrying past its 5 seconds doesn't hold back the others" {
+  sim.allow_panics(1)
+  interruption = each(Interruption.all)
+  outcome = runs.keeping(() => {
+    var handlers = hanging_handlers(10ms)
+    handlers.on_undo(:power, () => work("undo supply"))
+    handlers.on_undo(:power, () => {
+      while tasks.sleep(1h) is not :woke {}
+    })
+
+    // The runtime only stops a unit of work, such as a request or a worker's job.
+    tasks.isolated(() => slide_in_interrupted(handlers, interruption))
+  })
+
+  too_late =
+    [Stage.power, :precharge, :ground, :shield].map(stage => failed_undo(stage, "interrupted"))
+  expect outcome == :unwound(signals_interrupted, [failed_undo(:power, panicked.reason)] + too_late)
+  expect Shelf.take_jobs() == "undo supply, undo lamp"
 }
 
 // A handler that's added after those of `shelf_handlers`. Its job is named for its position.
