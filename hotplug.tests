@@ -2,10 +2,24 @@ import runs
 import sim
 import tasks
 
-// Stands for the hardware. It records each job that it's given, and fails those that are broken.
-shared type FakeShelf { jobs: List<Text> = [], broken: List<Text> = [], millivolts: Int = 12_000 }
+// Stands for the hardware, and records each job that it's given. A job that's broken fails, and one
+// that's buggy panics.
+shared type FakeShelf {
+  jobs: List<Text> = [],
+  broken: List<Text> = [],
+  buggy: List<Text> = [],
+  millivolts: Int = 12_000,
+}
 
-shared port Shelf = FakeShelf { attempt, break_job, set_voltage, voltage, take_jobs }
+shared port Shelf = FakeShelf {
+  attempt,
+  break_job,
+  add_bug,
+  has_bug,
+  set_voltage,
+  voltage,
+  take_jobs,
+}
 
 fn FakeShelf.attempt(edit self, job: Str) -> Bool {
   @jobs.push(job)
@@ -13,6 +27,8 @@ fn FakeShelf.attempt(edit self, job: Str) -> Bool {
 }
 
 fn FakeShelf.break_job(edit self, job: Str) { @broken.push(job) }
+fn FakeShelf.add_bug(edit self, job: Str) { @buggy.push(job) }
+fn FakeShelf.has_bug(self, job: Str) -> Bool { @buggy.has(job) }
 fn FakeShelf.set_voltage(edit self, millivolts: Int) { @millivolts = millivolts }
 fn FakeShelf.voltage(self) -> Int { @millivolts }
 
@@ -24,7 +40,9 @@ with Shelf = FakeShelf {}
 const twelve_volts = Tolerance { target_millivolts: 12_000, margin_millivolts: 600 }
 
 fn work(job: Str) {
-  if not Shelf.attempt(job) { fail Fault { reason: job } }
+  succeeded = Shelf.attempt(job)
+  if Shelf.has_bug(job) { panic("a bug in a handler") }
+  if not succeeded { fail Fault { reason: job } }
 }
 
 // Handlers with one action and one undo for each stage.
@@ -508,6 +526,7 @@ type Extra = action(Stage) | undo(Stage)
 type Model {
   extras: List<Extra>,
   broken: List<Text>,
+  buggy: List<Text>,
   millivolts: Int,
   made: Set<Stage> = Set(),
   completed: Set<Stage> = Set(),
@@ -517,9 +536,10 @@ type Model {
   jobs: List<Text> = [],
 }
 
-fn Model.attempt(edit self, job: Str) -> Bool {
+// Returns the job's fault, if it has one.
+fn Model.attempt(edit self, job: Str) -> Fault? {
   @jobs.push(job)
-  not @broken.has(job)
+  if @buggy.has(job) { panicked } else if @broken.has(job) { Fault { reason: job } } else { none }
 }
 
 fn Model.extra_jobs(self, wanted: Extra) -> List<Text> {
@@ -534,19 +554,19 @@ fn Model.extra_jobs(self, wanted: Extra) -> List<Text> {
 fn Model.unwind(edit self, cause: Cause) {
   if @cause is none { @cause = cause }
   while @stack.pop() is some((stage, job)) {
-    if not @attempt(job) { @failed_undos.push(failed_undo(stage, job)) }
+    if @attempt(job) is some(fault) { @failed_undos.push(FailedUndo { stage, fault }) }
   }
 }
 
 // Returns what stopped the stage from completing, if anything did.
 fn Model.run(edit self, stage: Stage) -> Cause? {
   if stage is :power {
-    if not @attempt("read") { return :voltage_unreadable(Fault { reason: "read" }) }
+    if @attempt("read") is some(fault) { return :voltage_unreadable(fault) }
     if not (11_400 <= @millivolts <= 12_600) { return :out_of_tolerance(@millivolts) }
   }
 
   for job in ["{stage.name}"] + @extra_jobs(:action(stage)) {
-    if not @attempt(job) { return :action_failed(stage, Fault { reason: job }) }
+    if @attempt(job) is some(fault) { return :action_failed(stage, fault) }
   }
 
   _ = @completed.add(stage)
@@ -584,8 +604,11 @@ fn compare_with_model(
   millivolts: Int,
   extras: [Extra] = [],
   eject_at: Int? = none,
+  buggy: [Text] = [],
 ) {
   for job in broken { Shelf.break_job(job) }
+  for job in buggy { Shelf.add_bug(job) }
+  sim.allow_panics(buggy.size)
   Shelf.set_voltage(millivolts)
   runs.keeping(() => {
     var handlers = shelf_handlers()
@@ -596,7 +619,7 @@ fn compare_with_model(
       }
     }
 
-    var insertion = handlers.begin(), model = Model { extras, broken, millivolts }
+    var insertion = handlers.begin(), model = Model { extras, broken, buggy, millivolts }
     for at, event in events {
       insertion.feed(event)
       model.feed(event)
@@ -648,6 +671,30 @@ test "any handlers, and an eject at any time, agree with the model" (
 ) {
   events = Stage.all.map(Event.made) + rest
   compare_with_model(events, broken.map(job => job.text()), 12_000, extras, eject_at)
+}
+
+test "any handlers that panic agree with the model" (
+  extras: List<Extra>,
+  broken: Jobs,
+  buggy: List<Job>,
+  rest: List<Event>,
+  eject_at: Position?,
+) {
+  events = Stage.all.map(Event.made) + rest
+  compare_with_model(
+    events,
+    broken.map(job => job.text()),
+    12_000,
+    extras,
+    eject_at,
+    buggy.map(job => job.text()),
+  )
+}
+
+test "a panic in any one or two handlers, of a card that's pulled, agrees with the model" {
+  jobs = Stage.all.map(Job.action) + Stage.all.map(Job.undo) + [Job.reading]
+  events = Stage.all.map(Event.made) + [Event.broke(:signals)]
+  compare_with_model(events, [], 12_000, buggy: [each(jobs).text(), each(jobs).text()])
 }
 
 test "a pull at any depth, with any one failure, agrees with the model" {
