@@ -7,9 +7,12 @@ part specs
 
 must only panic explicitly
 
+import ./handler { Handler }
 import ./plan { Plan }
 
 // The claims here and in proved.stet would miss a handler that was reached in some other way.
+claim never uses Handler.run except [Handlers.run_action, Handlers.read_voltage]
+claim never uses Handler.run_as_cleanup except [Handlers.run_undo]
 claim never uses Handlers.run_action except [Handlers.run_stage]
 claim never uses Handlers.run_undo except [Handlers.undo_stage]
 claim never uses Handlers.run_stage except [Insertion.feed, Insertion.unwind]
@@ -27,40 +30,45 @@ pub type Action = later fn() fails Fault
 // Returns the precharge voltage in millivolts. It may wait for the voltage to settle.
 pub type VoltageReader = later fn() -> Int fails Fault
 
-type StageHandlers { actions: List<Action> = [], undos: List<Action> = [] }
+type StageHandlers { actions: List<Handler<()>> = [], undos: List<Handler<()>> = [] }
 
 // What to do at each stage, for one slot.
 pub type Handlers {
   pub readonly tolerance: Tolerance,
-  read_precharge: VoltageReader,
+  read_precharge: Handler<Int>,
   stages: List<StageHandlers>,
 } where stages.size == Stage.all.size
 
 // The reader is called once in each insertion, just before the power stage's actions.
 pub fn Handlers.new(tolerance: Tolerance, take read_precharge: VoltageReader) -> Handlers {
-  claim result.tolerance == tolerance and identical(result.read_precharge, old read_precharge)
+  claim result.tolerance == tolerance
+    and identical(result.read_precharge, Handler(old read_precharge))
   claim every stage: Stage {
     result.actions(stage).is_empty() and result.undos(stage).is_empty()
   }
 
-  Handlers { tolerance, read_precharge, stages: Stage.all.map(_ => StageHandlers {}) }
+  Handlers {
+    tolerance,
+    read_precharge: Handler(read_precharge),
+    stages: Stage.all.map(_ => StageHandlers {}),
+  }
 }
 
 // Adds an action to a stage. A stage's actions run in the order that they were added, until one
 // fails. That stage's undos won't run, so the action has to put back what the stage has done.
 pub fn Handlers.on(edit self, stage: Stage, take action: Action) {
-  claim identical(@actions(stage), (old self).actions(stage) + [old action])
+  claim identical(@actions(stage), (old self).actions(stage) + [Handler(old action)])
   claim identical(@undos(stage), (old self).undos(stage)) and @differs_only_at(stage, old self)
 
-  @stages[Int(stage)].actions.push(action)
+  @stages[Int(stage)].actions.push(Handler(action))
 }
 
 // Adds an undo to a stage. A stage's undos run last to first, and all run even if some fail.
 pub fn Handlers.on_undo(edit self, stage: Stage, take undo: Action) {
-  claim identical(@undos(stage), (old self).undos(stage) + [old undo])
+  claim identical(@undos(stage), (old self).undos(stage) + [Handler(old undo)])
   claim identical(@actions(stage), (old self).actions(stage)) and @differs_only_at(stage, old self)
 
-  @stages[Int(stage)].undos.push(undo)
+  @stages[Int(stage)].undos.push(Handler(undo))
 }
 
 fn Handlers.run_stage(self, stage: Stage) fails Fault {
@@ -78,11 +86,11 @@ fn Handlers.run_stage(self, stage: Stage) fails Fault {
   for at in 0..@stages[Int(stage)].actions.size { @run_action(stage, at) }
 }
 
-// A claim can't name a stored handler, so each kind is only called by a function that it can name.
+// A claim can't name a stored handler, so each kind is only run by a function that it can name.
 fn Handlers.run_action(self, stage: Stage, at: Size) fails Fault {
   proved require at < @actions(stage).size
 
-  @stages[Int(stage)].actions[at]()
+  @stages[Int(stage)].actions[at].run()
 }
 
 fn Handlers.undo_stage(self, stage: Stage) -> List<FailedUndo> {
@@ -107,10 +115,10 @@ fn Handlers.run_undo(self, stage: Stage, at: Size) fails Fault {
   proved require at < @undos(stage).size
 
   // A cancel or a deadline that interrupted an action mustn't interrupt the undos as well.
-  as_cleanup(() => @stages[Int(stage)].undos[at]())
+  @stages[Int(stage)].undos[at].run_as_cleanup()
 }
 
-fn Handlers.read_voltage(self) -> Int fails Fault { @read_precharge() }
+fn Handlers.read_voltage(self) -> Int fails Fault { @read_precharge.run() }
 
 pub type Status = mating | mated | unwound
 
