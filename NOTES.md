@@ -18,4 +18,4 @@
 - A stage with no actions completes as soon as its turn comes and its contact is made.
 - If there are several reasons to unwind, the first is the one that's reported.
 - Handlers that are added after `begin` only apply to later insertions.
-- After a task is canceled or passes its deadline, its undos have 5 seconds in all to wait for the hardware, counted from that moment. Once those are up, every remaining undo is still called, but its waits end at once. Otherwise undos have no time limit.
+- After a task is canceled or passes its deadline, its undos have 5 seconds in all to wait for the hardware, counted from that moment. Once those are up, every remaining undo is still called, but its waits end at once, and one that keeps on trying is stopped and reported as having panicked. Otherwise undos have no time limit.

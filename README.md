@@ -2,7 +2,7 @@
 Sequences a hot-swappable card as it slides into a backplane. You register actions and undos for each mating stage (shield, ground, precharge, power, signals), and feed in the contact events. Each stage's actions run as its contact makes. If one fails, or the card is pulled, the completed stages are undone, newest first.
 
 ## Using it
-Add the package with `stet add PATH/TO/THIS/FOLDER shelf/hotplug`. It needs no grants, since only your own handlers touch the hardware.
+Add the package with `stet add PATH/TO/THIS/FOLDER shelf/hotplug`. Then write `may use tasks` below its entry in package.stet, since it runs each handler in a task of its own. It needs no other grant, as only your own handlers touch the hardware.
 
 ```stet
 import runs
@@ -45,17 +45,17 @@ This prints `limiter on`, `supply on`, `supply off`, `limiter off` and `unwound:
 | `insertion.unwind()` | Undoes the completed stages now, as for an eject button or a card that has stalled. |
 | `insertion.finish()` | Returns `:mated` or `:unwound(cause, failed_undos)`. A card that's partway in is unwound first. |
 
-Actions, undos and the reader may use ports, wait, and `fail Fault { reason }`.
+Actions, undos and the reader may use ports, wait, and `fail Fault { reason }`. One that panics is logged, and counts as having failed with the reason `the work panicked`.
 
-- **A stage that fails isn't undone.** An action that fails has to put back what its own stage has done, as the demo's `switch_on_supply` does.
+- **A stage that fails isn't undone.** An action that fails has to put back what its own stage has done, as the demo's `switch_on_supply` does. To cover a panic too, have it hold a value with a `cleanup`.
 - **Keep the insertion for as long as the card is in,** so that pulling it runs the undos. Finishing a mated card leaves it running, with nothing to undo it.
 - **Debounce the contacts first.** Any contact that makes and then breaks is a pull, and an unwound insertion ignores all events. To try again, begin a new one, and feed it the contacts that are still made.
 - **A contact that makes early waits** for the stages before it. There's no time limit, so call `unwind` if a card stalls.
 - **A pull is only seen when it's fed.** It doesn't interrupt a call of `feed` that's still running actions.
-- **A handler shouldn't panic,** since that loses the insertion and runs no undos.
+- **A panic in the controller's own code loses the insertion,** and runs no undos. So does a handler's panic inside a method that edits a shared value, which ends the process.
 
 ## What's proved
-These hold for any events, any failures and any number of handlers, as long as no handler panics, hangs or calls back into this package. proved.stet has the rules for a whole insertion.
+These hold for any events, any failures and any number of handlers, as long as no handler hangs, ends the process or calls back into this package. proved.stet has the rules for a whole insertion.
 - `on` and `on_undo` add a handler to the end of its own stage, and change nothing else. An insertion keeps the handlers that it began with.
 - No action starts until every action of every earlier stage has succeeded, so no stage is skipped. A stage's actions start in the order that they were added, and at most once each.
 - No action starts before its stage's contact has made, or after a failure or a pull.
@@ -68,13 +68,14 @@ These hold for any events, any failures and any number of handlers, as long as n
 
 The compiler refuses a program that drops an insertion or finishes one twice, and test/misuse.sh checks that it does.
 
-**Where the proofs stop.** A claim can't name a stored handler. So the proofs are about the calls of three one-line functions in hotplug.stet, `run_action`, `run_undo` and `read_voltage`, each of which calls one handler. They wouldn't see new code that called a handler directly. They also don't say what your handlers do to the hardware, or that an undo works.
+**Where the proofs stop.** A claim can't name a stored handler. So the proofs are about the calls of three one-line functions in hotplug.stet, `run_action`, `run_undo` and `read_voltage`, each of which runs one handler through handler.stet. The compiler refuses any other way to run one from outside that file. The proofs don't say what your handlers do to the hardware, or that an undo works.
 
 ## What's only tested
 - That those three functions call the right handler, and pass on its fault or its reading unchanged.
+- That a handler that panics counts as one that failed.
 - That the failed undos are listed in the order that they ran, with one entry for each, even if two are alike.
-- That undos can wait after a cancel or a deadline, for the 5 seconds that NOTES.md gives them.
+- That undos can wait after a cancel or a deadline, for the 5 seconds that NOTES.md gives them, and that the rest still run after that.
 - That insertions don't affect each other, whether they share their handlers or run in tasks at the same time.
 - The wording of a cause and of a failed undo.
 
-The tests also compare each handler call, status and outcome with a plain model of the rules, over generated handlers, events, ejects and failures.
+The tests also compare each handler call, status and outcome with a plain model of the rules, over generated handlers, events, ejects, failures and panics.

@@ -1,5 +1,6 @@
 // Holds one piece of an importer's code, and is the only place where such code is called.
 
+import tasks
 import ./plan { Fault }
 
 // The field is private, so no other module can go around the methods below.
@@ -11,7 +12,16 @@ pub fn Handler.new(take code: later fn() -> R fails Fault) -> Handler<R> {
   Handler { code }
 }
 
-pub fn Handler.run(self) -> R fails Fault { @code() }
+// A panic ends only the handler, and counts as its failure, so that the card is still unwound.
+pub fn Handler.run(self) -> R fails Fault { fail_if_stopped(() => @code()) }
 
 // The same, but the code can still wait after a cancel or a deadline.
-pub fn Handler.run_as_cleanup(self) -> R fails Fault { as_cleanup(() => @code()) }
+pub fn Handler.run_as_cleanup(self) -> R fails Fault {
+  // The runtime stops a canceled task that keeps trying to wait. The outer cleanup keeps that from
+  // happening to the whole unwind, and the inner one has it happen to a handler that won't give up.
+  as_cleanup(() => fail_if_stopped(() => as_cleanup(() => @code())))
+}
+
+fn fail_if_stopped<R: Copy + Owned>(work: concurrent fn() -> R fails Fault) -> R fails Fault {
+  tasks.isolated(work) catch tasks.StopReport(report) { fail Fault { reason: "{report}" } }
+}

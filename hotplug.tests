@@ -500,7 +500,6 @@ test "an action that panics unwinds the stages before it, and not its own" {
 }
 
 test "an undo that's stopped for retrying past its 5 seconds doesn't hold back the others" {
-  sim.allow_panics(1)
   interruption = each(Interruption.all)
   outcome = runs.keeping(() => {
     var handlers = hanging_handlers(10ms)
@@ -517,6 +516,26 @@ test "an undo that's stopped for retrying past its 5 seconds doesn't hold back t
     [Stage.power, :precharge, :ground, :shield].map(stage => failed_undo(stage, "interrupted"))
   expect outcome == :unwound(signals_interrupted, [failed_undo(:power, panicked.reason)] + too_late)
   expect Shelf.take_jobs() == "undo supply, undo lamp"
+}
+
+unique type Supply {} cleanup Shelf.attempt("supply off")
+
+test "an action that panics has its cleanups run before the earlier stages are undone" {
+  sim.allow_panics(1)
+  Shelf.add_bug("ramp")
+  runs.keeping(() => {
+    var handlers = Handlers.new(twelve_volts, () => 12_000)
+    handlers.on_undo(:precharge, () => work("undo precharge"))
+    handlers.on(:power, () => {
+      supply = Supply {}
+      work("ramp")
+      supply.cancel_cleanup()
+    })
+
+    expect slide_in(handlers) == :unwound(:action_failed(:power, panicked), [])
+  })
+
+  expect Shelf.take_jobs() == "ramp, supply off, undo precharge"
 }
 
 // A handler that's added after those of `shelf_handlers`. Its job is named for its position.
