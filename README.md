@@ -57,7 +57,7 @@ Actions, undos and the reader may use ports, wait, and `fail Fault { reason }`. 
 ## What's proved
 These hold for any events, any failures and any number of handlers, as long as no handler hangs, ends the process or calls back into this package. proved.stet has the rules for a whole insertion.
 - `on` and `on_undo` add a handler to the end of its own stage, and change nothing else. An insertion keeps the handlers that it began with.
-- No action starts until every action of every earlier stage has succeeded, so no stage is skipped. A stage's actions start in the order that they were added, and at most once each.
+- No action starts until every action of every earlier stage has succeeded, so no stage is skipped. The order is shield, ground, precharge, power and signals. A stage's actions start in the order that they were added, and at most once each.
 - No action starts before its stage's contact has made, or after a failure or a pull.
 - The voltage is read at most once, after precharge has completed and the power contact has made. No power or signals action starts unless that reading was within the registered tolerance.
 - An unwind runs every undo of exactly the stages that completed, once each, even if some fail. The newest stage goes first, and a stage's undos run last to first.

@@ -41,6 +41,17 @@ pub fn whole_insertion(handlers: Handlers, commands: [Command]) -> Outcome {
     }
   }
 
+  // The same by name, since the others would still hold if `Stage` listed its cases out of order.
+  claim before Handlers.run_action(_, stage, _) {
+    match stage {
+      :shield => true
+      :ground => has_succeeded(:shield)
+      :precharge => has_succeeded(:ground)
+      :power => has_succeeded(:precharge)
+      :signals => has_succeeded(:power)
+    }
+  }
+
   // A stage's actions start in order, once each, and never after a failure or an unwind.
   claim before Handlers.run_action(_, stage, at) {
     is_next_action(stage, at) and Handlers.undo_stage never called
