@@ -61,6 +61,7 @@ These hold for any events, any failures and any number of handlers, as long as n
 - No action starts before its stage's contact has made, or after a failure or a pull.
 - The voltage is read at most once, after precharge has completed and the power contact has made. No power or signals action starts unless that reading was within the registered tolerance.
 - An unwind runs every undo of exactly the stages that completed, once each, even if some fail. The newest stage goes first, and a stage's undos run last to first.
+- No method that edits an insertion forgets a completed stage, counts one as completed or undone without running it, or revives an unwound card.
 - An insertion finishes with every action having succeeded or with every completed stage undone, and its outcome says which.
 - A pull, a failure or a bad voltage unwinds the card before `feed` returns. Otherwise `feed` doesn't unwind it, runs every stage whose own and earlier contacts are made, and leaves it mated once all five have completed.
 - The reported cause is the first thing that went wrong, with the right stage, fault or reading.

@@ -139,6 +139,9 @@ pub unique type Insertion {
 } must finish
   claim @plan.next_step() == :wait  // No step is left over between calls.
 
+  // No method, even one that proved.stet doesn't call, loses track of what there is to undo.
+  claim every method { tracks_stages(old @plan, @plan) }
+
 // Starts an insertion with no contact made. It keeps the handlers as they are now.
 pub fn Handlers.begin(self) -> Insertion {
   claim result.status() is :mating and every stage: Stage { not result.plan.is_made(stage) }

@@ -49,6 +49,14 @@ spec fn may_undo(start: Plan, stage: Stage) -> Bool {
   }
 }
 
+// Only real calls complete or undo a stage, and a stop is final.
+spec fn tracks_stages(start: Plan, plan: Plan) -> Bool {
+  (plan.is_stopped() or not start.is_stopped()) and every stage: Stage {
+    plan.has_completed(stage) == has_completed(start, stage)
+      and plan.is_undone(stage) == is_undone(start, stage)
+  }
+}
+
 // The plan records just what the handlers have really done.
 spec fn matches_calls(start: Plan, plan: Plan) -> Bool {
   plan.tolerance == start.tolerance
