@@ -2,7 +2,7 @@
 Sequences a hot-swappable card as it slides into a backplane. You register actions and undos for each mating stage (shield, ground, precharge, power, signals), and feed in the contact events. Each stage's actions run as its contact makes. If one fails, or the card is pulled, the completed stages are undone, newest first.
 
 ## Using it
-Add the package with `stet add PATH/TO/THIS/FOLDER shelf/hotplug`. Then write `may use tasks` below its entry in package.stet, since it runs each handler in a task of its own. It needs no other grant, as only your own handlers touch the hardware.
+Add the package with `stet add PATH/TO/THIS/FOLDER shelf/hotplug`. Then write `may use tasks` below its entry in package.stet, since it runs each handler in a task of its own. It needs no other grant, as only your own handlers touch the hardware. It works in a native program or in JavaScript, but not in a library that's built for C or Wasm.
 
 ```stet
 import runs
@@ -49,9 +49,10 @@ Actions, undos and the reader may use ports, wait, and `fail Fault { reason }`. 
 
 - **A stage that fails isn't undone.** An action that fails has to put back what its own stage has done, as the demo's `switch_on_supply` does. To cover a panic too, have it hold a value with a `cleanup`.
 - **Keep the insertion for as long as the card is in,** so that pulling it runs the undos. Finishing a mated card leaves it running, with nothing to undo it.
-- **Debounce the contacts first.** Any contact that makes and then breaks is a pull, and an unwound insertion ignores all events. To try again, begin a new one, and feed it the contacts that are still made.
+- **Debounce the contacts first.** Any contact that makes and then breaks is a pull, and an unwound insertion ignores all events. To try again, begin a new one, and feed it the contacts that are still made. After a pull, first wait for the card to be seated again or right out, or you'd power up a card that's on its way out.
 - **A contact that makes early waits** for the stages before it. There's no time limit, so call `unwind` if a card stalls.
-- **A pull is only seen when it's fed.** It doesn't interrupt a call of `feed` that's still running actions.
+- **A pull is only seen when it's fed.** It doesn't interrupt a call of `feed` that's still running actions. When you poll, feed the open contacts before the made ones, or a stage could start on a contact that has just broken.
+- **`feed`, `unwind` and `finish` may wait,** even if no handler does. So other tasks can run between two handlers.
 - **A panic in the controller's own code loses the insertion,** and runs no undos. So does a handler's panic inside a method that edits a shared value, which ends the process.
 
 ## What's proved
@@ -69,7 +70,7 @@ These hold for any events, any failures and any number of handlers, as long as n
 
 The compiler refuses a program that drops an insertion or finishes one twice, and test/misuse.sh checks that it does.
 
-**Where the proofs stop.** A claim can't name a stored handler. So the proofs are about the calls of three one-line functions in hotplug.stet, `run_action`, `run_undo` and `read_voltage`, each of which runs one handler through handler.stet. The compiler refuses any other way to run one from outside that file. The proofs don't say what your handlers do to the hardware, or that an undo works.
+**Where the proofs stop.** A claim can't name a stored handler. So the proofs are about the calls of three one-line functions in hotplug.stet, `run_action`, `run_undo` and `read_voltage`, each of which runs one handler through handler.stet. The compiler refuses any other way to run one from outside that file. The proofs don't say what your handlers do to the hardware, or that an undo works. And they wouldn't see a new function in hotplug.stet that took an insertion apart in place of `finish`.
 
 ## What's only tested
 - That those three functions call the right handler, and pass on its fault or its reading unchanged.
