@@ -30,7 +30,10 @@ pub type Action = later fn() fails Fault
 // Returns the precharge voltage in millivolts. It may wait for the voltage to settle.
 pub type VoltageReader = later fn() -> Int fails Fault
 
-type StageHandlers { actions: List<Handler<()>> = [], undos: List<Handler<()>> = [] }
+// A reversal holds the position of the action that it reverses. Any other undo is its stage's own.
+internal data Undo { handler: Handler<()>, reverses: Size? = none }
+
+type StageHandlers { actions: List<Handler<()>> = [], undos: List<Undo> = [] }
 
 // What to do at each stage, for one slot.
 pub type Handlers {
@@ -65,10 +68,23 @@ pub fn Handlers.on(edit self, stage: Stage, take action: Action) {
 
 // Adds an undo to a stage. A stage's undos run last to first, and all run even if some fail.
 pub fn Handlers.on_undo(edit self, stage: Stage, take undo: Action) {
-  claim identical(@undos(stage), (old self).undos(stage) + [Handler(old undo)])
+  claim identical(@undos(stage), (old self).undos(stage) + [Undo { handler: Handler(old undo) }])
   claim identical(@actions(stage), (old self).actions(stage)) and @differs_only_at(stage, old self)
 
-  @stages[Int(stage)].undos.push(Handler(undo))
+  @stages[Int(stage)].undos.push(Undo { handler: Handler(undo) })
+}
+
+// Adds an action to a stage, along with the undo that reverses it.
+pub fn Handlers.on_pair(edit self, stage: Stage, take action: Action, take reversal: Action) {
+  spec start = old self
+  spec added = Undo { handler: Handler(old reversal), reverses: start.actions(stage).size }
+
+  claim identical(@actions(stage), start.actions(stage) + [Handler(old action)])
+  claim identical(@undos(stage), start.undos(stage) + [added]) and @differs_only_at(stage, start)
+
+  edit added_to = @stages[Int(stage)]
+  added_to.undos.push(Undo { handler: Handler(reversal), reverses: added_to.actions.size })
+  added_to.actions.push(Handler(action))
 }
 
 fn Handlers.run_stage(self, stage: Stage) fails Fault {
@@ -115,7 +131,7 @@ fn Handlers.run_undo(self, stage: Stage, at: Size) fails Fault {
   proved require at < @undos(stage).size
 
   // A cancel or a deadline that interrupted an action mustn't interrupt the undos as well.
-  @stages[Int(stage)].undos[at].run_as_cleanup()
+  @stages[Int(stage)].undos[at].handler.run_as_cleanup()
 }
 
 fn Handlers.read_voltage(self) -> Int fails Fault { @read_precharge.run() }

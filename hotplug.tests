@@ -538,6 +538,39 @@ test "an action that panics has its cleanups run before the earlier stages are u
   expect Shelf.take_jobs() == "ramp, supply off, undo precharge"
 }
 
+// Handlers that mix pairs with plain actions and undos.
+fn card_handlers() -> Handlers {
+  var handlers = Handlers.new(twelve_volts, () => {
+    work("read")
+    11_900
+  })
+
+  handlers.on(:ground, () => work("ground check"))
+  handlers.on_undo(:ground, () => work("ground undo"))
+  handlers.on_pair(:precharge, () => work("limiter on"), () => work("limiter off"))
+  handlers.on_pair(:power, () => work("fan on"), () => work("fan off"))
+  handlers.on_pair(:power, () => work("supply on"), () => work("supply off"))
+  handlers.on(:power, () => work("power good"))
+  handlers.on_undo(:power, () => work("lamp off"))
+  handlers.on_pair(:signals, () => work("bus up"), () => work("bus down"))
+  handlers
+}
+
+const up_to_fan = "ground check, limiter on, read, fan on"
+const from_fan = "fan off, limiter off, ground undo"
+
+test "a completed stage's reversals take their places among its undos" {
+  runs.keeping(() => {
+    var insertion = card_handlers().begin()
+    for stage in Stage.all { insertion.feed(:made(stage)) }
+    expect Shelf.take_jobs() == "{up_to_fan}, supply on, power good, bus up"
+
+    insertion.feed(:broke(:signals))
+    expect Shelf.take_jobs() == "bus down, lamp off, supply off, {from_fan}"
+    expect insertion.finish() == :unwound(:pulled(:signals), [])
+  })
+}
+
 // A handler that's added after those of `shelf_handlers`. Its job is named for its position.
 type Extra = action(Stage) | undo(Stage)
 

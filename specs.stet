@@ -95,7 +95,7 @@ internal spec fn Handlers.actions(self, stage: Stage) -> [Handler<()>] {
   @stages[Int(stage)].actions
 }
 
-internal spec fn Handlers.undos(self, stage: Stage) -> [Handler<()>] { @stages[Int(stage)].undos }
+internal spec fn Handlers.undos(self, stage: Stage) -> [Undo] { @stages[Int(stage)].undos }
 
 // The tolerance, the reader and the other stages' handlers are as they were.
 spec fn Handlers.differs_only_at(self, stage: Stage, start: Handlers) -> Bool {
