@@ -538,6 +538,10 @@ test "an action that panics has its cleanups run before the earlier stages are u
   expect Shelf.take_jobs() == "ramp, supply off, undo precharge"
 }
 
+fn work_or_report(job: Str, reason: Str) {
+  work(job) catch _ { fail Fault { reason } }
+}
+
 // Handlers that mix pairs with plain actions and undos.
 fn card_handlers() -> Handlers {
   var handlers = Handlers.new(twelve_volts, () => {
@@ -549,8 +553,8 @@ fn card_handlers() -> Handlers {
   handlers.on_undo(:ground, () => work("ground undo"))
   handlers.on_pair(:precharge, () => work("limiter on"), () => work("limiter off"))
   handlers.on_pair(:power, () => work("fan on"), () => work("fan off"))
-  handlers.on_pair(:power, () => work("supply on"), () => work("supply off"))
-  handlers.on(:power, () => work("power good"))
+  handlers.on_pair(:power, () => work("supply on"), () => work_or_report("supply off", "stuck"))
+  handlers.on(:power, () => work_or_report("power good", "no power good"))
   handlers.on_undo(:power, () => work("lamp off"))
   handlers.on_pair(:signals, () => work("bus up"), () => work("bus down"))
   handlers
@@ -569,6 +573,31 @@ test "a completed stage's reversals take their places among its undos" {
     expect Shelf.take_jobs() == "bus down, lamp off, supply off, {from_fan}"
     expect insertion.finish() == :unwound(:pulled(:signals), [])
   })
+}
+
+const no_power_good = Cause.action_failed(:power, Fault { reason: "no power good" })
+
+test "a stage that fails halfway has its pairs reversed, and its own undos left alone" {
+  Shelf.break_job("power good")
+  expect runs.keeping(() => slide_in(card_handlers())) == :unwound(no_power_good, [])
+  expect Shelf.take_jobs() == "{up_to_fan}, supply on, power good, supply off, {from_fan}"
+  expect "{no_power_good}" == "a power action failed: no power good"
+}
+
+test "a reversal that fails is reported as an undo of its stage, and the rest still run" {
+  for job in ["power good", "supply off"] { Shelf.break_job(job) }
+  stuck = failed_undo(:power, "stuck")
+  expect runs.keeping(() => slide_in(card_handlers())) == :unwound(no_power_good, [stuck])
+  expect Shelf.take_jobs() == "{up_to_fan}, supply on, power good, supply off, {from_fan}"
+  expect "{stuck}" == "a power undo failed: stuck"
+}
+
+test "an action that panics isn't reversed, but those before it are" {
+  sim.allow_panics(1)
+  Shelf.add_bug("supply on")
+  expect runs.keeping(() => slide_in(card_handlers()))
+    == :unwound(:action_failed(:power, panicked), [])
+  expect Shelf.take_jobs() == "{up_to_fan}, supply on, {from_fan}"
 }
 
 // A handler that's added after those of `shelf_handlers`. Its job is named for its position.
