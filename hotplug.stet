@@ -34,6 +34,14 @@ pub type VoltageReader = later fn() -> Int fails Fault
 internal data Undo { handler: Handler<()>, reverses: Size? = none }
 
 type StageHandlers { actions: List<Handler<()>> = [], undos: List<Undo> = [] }
+  // Each reversal has an action of its own, and they're in the same order as those actions.
+  claim every at, undo in @undos {
+    if undo.reverses is some(action) {
+      action < @actions.size and every earlier in 0..at {
+        if @undos[earlier].reverses is some(other) { other < action }
+      }
+    }
+  }
 
 // What to do at each stage, for one slot.
 pub type Handlers {
@@ -82,9 +90,9 @@ pub fn Handlers.on_pair(edit self, stage: Stage, take action: Action, take rever
   claim identical(@actions(stage), start.actions(stage) + [Handler(old action)])
   claim identical(@undos(stage), start.undos(stage) + [added]) and @differs_only_at(stage, start)
 
-  edit added_to = @stages[Int(stage)]
-  added_to.undos.push(Undo { handler: Handler(reversal), reverses: added_to.actions.size })
-  added_to.actions.push(Handler(action))
+  at = @stages[Int(stage)].actions.size
+  @stages[Int(stage)].actions.push(Handler(action))
+  @stages[Int(stage)].undos.push(Undo { handler: Handler(reversal), reverses: at })
 }
 
 fn Handlers.run_stage(self, stage: Stage) fails Fault {

@@ -600,8 +600,8 @@ test "an action that panics isn't reversed, but those before it are" {
   expect Shelf.take_jobs() == "{up_to_fan}, supply on, {from_fan}"
 }
 
-// A handler that's added after those of `shelf_handlers`. Its job is named for its position.
-type Extra = action(Stage) | undo(Stage)
+// A handler that's added after those of `shelf_handlers`. Its jobs are named for its position.
+type Extra = action(Stage) | undo(Stage) | pair(Stage)
 
 // A slow, plain version of the rules, which keeps a stack of the undos to run.
 type Model {
@@ -623,10 +623,13 @@ fn Model.attempt(edit self, job: Str) -> Fault? {
   if @buggy.has(job) { panicked } else if @broken.has(job) { Fault { reason: job } } else { none }
 }
 
-fn Model.extra_jobs(self, wanted: Extra) -> List<Text> {
-  var jobs = List<Text>()
+// The stage's actions and undos, side by side, in the order that they were registered.
+fn Model.registered(self, stage: Stage) -> List<(Text?, Text?)> {
+  var jobs: List<(Text?, Text?)> = [("{stage.name}", none), (none, "undo {stage.name}")]
   for at, extra in @extras {
-    if extra == wanted { jobs.push("extra {at}") }
+    if extra == :action(stage) { jobs.push(("extra {at}", none)) }
+    if extra == :undo(stage) { jobs.push((none, "extra {at}")) }
+    if extra == :pair(stage) { jobs.push(("extra {at}", "undo extra {at}")) }
   }
 
   jobs
@@ -646,12 +649,21 @@ fn Model.run(edit self, stage: Stage) -> Cause? {
     if not (11_400 <= @millivolts <= 12_600) { return :out_of_tolerance(@millivolts) }
   }
 
-  for job in ["{stage.name}"] + @extra_jobs(:action(stage)) {
+  // A reversal goes on the stack as soon as its action has succeeded.
+  earlier_undos = @stack.size
+  for (action, undo) in @registered(stage) {
+    job = action else continue
     if @attempt(job) is some(fault) { return :action_failed(stage, fault) }
+    if undo is some(reversal) { @stack.push((stage, reversal)) }
   }
 
+  // Once the stage has completed, its own undos join them.
   _ = @completed.add(stage)
-  for job in ["undo {stage.name}"] + @extra_jobs(:undo(stage)) { @stack.push((stage, job)) }
+  @stack.truncate(earlier_undos)
+  for (_, undo) in @registered(stage) {
+    if undo is some(job) { @stack.push((stage, job)) }
+  }
+
   none
 }
 
@@ -697,6 +709,8 @@ fn compare_with_model(
       match extra {
         :action(stage) => handlers.on(stage, () => work("extra {at}"))
         :undo(stage) => handlers.on_undo(stage, () => work("extra {at}"))
+        :pair(stage) =>
+          handlers.on_pair(stage, () => work("extra {at}"), () => work("undo extra {at}"))
       }
     }
 
@@ -721,7 +735,7 @@ fn compare_with_model(
 }
 
 type Position = Int where 0 <= it <= 12
-type Job = action(Stage) | undo(Stage) | reading | extra(Position)
+type Job = action(Stage) | undo(Stage) | reading | extra(Position) | reversal(Position)
 type Jobs = List<Job> where it.size <= 3
 type Millivolts = Int where 11_000 <= it <= 13_000
 
@@ -731,6 +745,7 @@ fn Job.text(self) -> Text {
     :undo(stage) => "undo {stage.name}"
     :reading => "read"
     :extra(at) => "extra {at}"
+    :reversal(at) => "undo extra {at}"
   }
 }
 
@@ -776,6 +791,22 @@ test "a panic in any one or two handlers, of a card that's pulled, agrees with t
   jobs = Stage.all.map(Job.action) + Stage.all.map(Job.undo) + [Job.reading]
   events = Stage.all.map(Event.made) + [Event.broke(:signals)]
   compare_with_model(events, [], 12_000, buggy: [each(jobs).text(), each(jobs).text()])
+}
+
+// Any three handlers for one stage.
+fn each_mix(stage: Stage) -> List<Extra> {
+  List.filled_by(3, _ => each(Extra.action(stage), :undo(stage), :pair(stage)))
+}
+
+test "any mix of handlers, in a stage that stops at any of them, agrees with the model" {
+  extras = each_mix(each(Stage.shield, :power))
+  stop = "extra {each(0..3)}"
+  events = Stage.all.map(Event.made) + [Event.broke(:signals)]
+  if each(true, false) {
+    compare_with_model(events, [stop, "undo extra 1"], 12_000, extras)
+  } else {
+    compare_with_model(events, [], 12_000, extras, buggy: [stop, "undo extra 1"])
+  }
 }
 
 test "a pull at any depth, with any one failure, agrees with the model" {

@@ -95,6 +95,18 @@ pub fn whole_insertion(handlers: Handlers, commands: [Command]) -> Outcome {
     }
   }
 
+  // An unwound card has had each paired action that succeeded reversed, and no other.
+  claim if result is :unwound(_, _) {
+    every stage: Stage {
+      every at, undo in handlers.undos(stage) {
+        if undo.reverses is some(action) {
+          (Handlers.run_undo(_, stage, at) called)
+            == (Handlers.run_action(_, stage, action) returned _)
+        }
+      }
+    }
+  }
+
   // Every undo that failed is reported, with its stage and fault, and no other is.
   claim if result is :unwound(_, failed_undos) { reports_failed_undos([], failed_undos) }
 
