@@ -2,7 +2,6 @@
 
 ## Open questions about the spec
 - **Does the package have to work inside a C or Wasm library?** SPEC.md wants every insertion to end mated or unwound, so a handler's panic counts as its failure. That takes `tasks.isolated`, which Stet only has in native programs and JavaScript. The alternative is to call handlers directly in handler.stet, which builds anywhere, but then a panic leaves the slot powered.
-- **Who reverses a stage that fails halfway?** If a stage's first action switches on the supply and its second fails, the stage didn't complete, so SPEC.md forbids running its undo, though it also wants the slot left safe. The package follows the ban. An action that fails has to put back what its own stage has done so far, or else the supply stays on, with the limiter off and no failed undo reported. The alternative is to pair each action with its undo, and undo those that succeeded.
 - **What if an undo fails?** SPEC.md doesn't say. The unwind goes on through every other undo, and reports each failure. So "unwound" means that every undo was run, and not that each one worked. If the supply won't switch off, the limiter and ground are still undone. The alternative is to stop at the first stage whose undo fails.
 - **Should a cancel or a deadline stop an insertion?** SPEC.md doesn't say. It only interrupts a handler that's waiting, so a canceled task whose actions don't wait goes on to switch on main power. The alternative is to unwind in place of starting the next stage.
 - **Should the voltage be watched after it's read?** SPEC.md only makes it a condition of reaching main power, so it's read once. A later sag does nothing unless the controller calls `unwind`.
@@ -10,11 +9,12 @@
 
 ## Rules that must always hold
 1. A stage's actions never start until every earlier stage's actions have succeeded.
-2. An unwind undoes exactly the stages that completed, newest first and once each, and never a stage that didn't complete.
+2. An unwind undoes exactly the stages that completed, newest first and once each. A stage's own undos never run unless the stage completed.
 3. Main power is never reached unless the reported precharge voltage is within the registered tolerance.
 4. Whatever contact events arrive, no stage is skipped.
 5. A stage never starts before its contact makes, or after an action has failed or the card has been pulled.
 6. An insertion ends fully mated or fully unwound.
+7. When a card is unwound, every paired action that succeeded has been reversed once, newest first, and no other has.
 
 ## Other rules
 - Both ends of the tolerance are allowed.

@@ -1,5 +1,5 @@
-// Runs a hot-swappable card's actions stage by stage as its contacts make, and undoes the completed
-// stages, newest first, if an action fails or the card is pulled.
+// Runs a hot-swappable card's actions stage by stage as its contacts make, and undoes what they
+// did, newest first, if an action fails or the card is pulled.
 
 pub module
 
@@ -14,7 +14,8 @@ import ./plan { Plan }
 claim never uses Handler.run except [Handlers.run_action, Handlers.read_voltage]
 claim never uses Handler.run_as_cleanup except [Handlers.run_undo]
 claim never uses Handlers.run_action except [Handlers.run_stage]
-claim never uses Handlers.run_undo except [Handlers.undo_stage]
+claim never uses Handlers.run_undo except [Handlers.undo_stage, Handlers.reverse_actions]
+claim never uses Handlers.reverse_actions except [Handlers.run_stage]
 claim never uses Handlers.run_stage except [Insertion.feed, Insertion.unwind]
 claim never uses Handlers.undo_stage except [Insertion.feed, Insertion.unwind]
 claim never uses Handlers.read_voltage except [Insertion.feed, Insertion.unwind]
@@ -66,7 +67,7 @@ pub fn Handlers.new(tolerance: Tolerance, take read_precharge: VoltageReader) ->
 }
 
 // Adds an action to a stage. A stage's actions run in the order that they were added, until one
-// fails. That stage's undos won't run, so the action has to put back what the stage has done.
+// fails. Nothing reverses this one if a later one fails, so use `on_pair` to switch something on.
 pub fn Handlers.on(edit self, stage: Stage, take action: Action) {
   claim identical(@actions(stage), (old self).actions(stage) + [Handler(old action)])
   claim identical(@undos(stage), (old self).undos(stage)) and @differs_only_at(stage, old self)
@@ -74,7 +75,8 @@ pub fn Handlers.on(edit self, stage: Stage, take action: Action) {
   @stages[Int(stage)].actions.push(Handler(action))
 }
 
-// Adds an undo to a stage. A stage's undos run last to first, and all run even if some fail.
+// Adds an undo to a stage, which only runs if the stage completed. A stage's undos run last to
+// first, and all run even if some fail.
 pub fn Handlers.on_undo(edit self, stage: Stage, take undo: Action) {
   claim identical(@undos(stage), (old self).undos(stage) + [Undo { handler: Handler(old undo) }])
   claim identical(@actions(stage), (old self).actions(stage)) and @differs_only_at(stage, old self)
@@ -82,7 +84,8 @@ pub fn Handlers.on_undo(edit self, stage: Stage, take undo: Action) {
   @stages[Int(stage)].undos.push(Undo { handler: Handler(undo) })
 }
 
-// Adds an action to a stage, along with the undo that reverses it.
+// Adds an action to a stage, along with its reversal. That's one of the stage's undos, but it also
+// runs if the stage stops halfway, as long as its own action succeeded.
 pub fn Handlers.on_pair(edit self, stage: Stage, take action: Action, take reversal: Action) {
   spec start = old self
   spec added = Undo { handler: Handler(old reversal), reverses: start.actions(stage).size }
@@ -95,7 +98,8 @@ pub fn Handlers.on_pair(edit self, stage: Stage, take action: Action, take rever
   @stages[Int(stage)].undos.push(Undo { handler: Handler(reversal), reverses: at })
 }
 
-fn Handlers.run_stage(self, stage: Stage) fails Fault {
+// A stage that stops halfway has its pairs reversed before this fails.
+fn Handlers.run_stage(self, stage: Stage, edit failed_undos: List<FailedUndo>) fails Fault {
   // Its actions start in order, once each, and none starts after one has failed.
   claim before Handlers.run_action(_, of, at) { of == stage and is_next_action(stage, at) }
 
@@ -107,7 +111,12 @@ fn Handlers.run_stage(self, stage: Stage) fails Fault {
   // No other stage's action is run.
   claim every Handlers.run_action(_, of, _) returned _ { of == stage }
 
-  for at in 0..@stages[Int(stage)].actions.size { @run_action(stage, at) }
+  for at in 0..@stages[Int(stage)].actions.size {
+    @run_action(stage, at) catch fault {
+      failed_undos.append(@reverse_actions(stage, succeeded: at))
+      fail fault
+    }
+  }
 }
 
 // A claim can't name a stored handler, so each kind is only run by a function that it can name.
@@ -130,6 +139,18 @@ fn Handlers.undo_stage(self, stage: Stage) -> List<FailedUndo> {
   var failures = List<FailedUndo>()
   for at in reverse 0..@stages[Int(stage)].undos.size {
     @run_undo(stage, at) catch fault { failures.push(FailedUndo { stage, fault }) }
+  }
+
+  failures
+}
+
+// Runs the reversals of the stage's first few actions, last to first, and returns those that fail.
+fn Handlers.reverse_actions(self, stage: Stage, succeeded: Size) -> List<FailedUndo> {
+  var failures = List<FailedUndo>()
+  for at, undo in reverse @stages[Int(stage)].undos {
+    if undo.reverses is some(action) and action < succeeded {
+      @run_undo(stage, at) catch fault { failures.push(FailedUndo { stage, fault }) }
+    }
   }
 
   failures
@@ -275,7 +296,7 @@ fn advance(handlers: Handlers, edit plan: Plan, edit failed_undos: List<FailedUn
         }
       }
       :run(stage) => {
-        handlers.run_stage(stage) catch fault {
+        handlers.run_stage(stage, edit failed_undos) catch fault {
           plan.stop(:action_failed(stage, fault))
           continue
         }
