@@ -1,5 +1,5 @@
 # hotplug
-Sequences a hot-swappable card as it slides into a backplane. You register actions and undos for each mating stage (shield, ground, precharge, power, signals), and feed in the contact events. Each stage's actions run as its contact makes. If one fails, or the card is pulled, the completed stages are undone, newest first.
+Sequences a hot-swappable card as it slides into a backplane. You register actions and undos for each mating stage (shield, ground, precharge, power, signals), and feed in the contact events. Each stage's actions run as its contact makes. If one fails, or the card is pulled, what was done is undone, newest first.
 
 ## Using it
 Add the package with `stet add PATH/TO/THIS/FOLDER shelf/hotplug`. Then write `may use tasks` below its entry in package.stet, since it runs each handler in a task of its own. It needs no other grant, as only your own handlers touch the hardware. It works in a native program or in JavaScript, but not in a library that's built for C or Wasm.
@@ -13,10 +13,8 @@ fn main() {
   runs.keeping(() => {
     tolerance = Tolerance { target_millivolts: 12_000, margin_millivolts: 600 }
     var handlers = Handlers.new(tolerance, () => 11_900)  // Read the real voltage here.
-    handlers.on(:precharge, () => Console.print("limiter on"))
-    handlers.on_undo(:precharge, () => Console.print("limiter off"))
-    handlers.on(:power, () => Console.print("supply on"))
-    handlers.on_undo(:power, () => Console.print("supply off"))
+    handlers.on_pair(:precharge, () => Console.print("limiter on"), () => Console.print("limiter off"))
+    handlers.on_pair(:power, () => Console.print("supply on"), () => Console.print("supply off"))
 
     var insertion = handlers.begin()
     for stage in Stage.all { insertion.feed(:made(stage)) }
@@ -37,17 +35,19 @@ This prints `limiter on`, `supply on`, `supply off`, `limiter off` and `unwound:
 | Call | What it does |
 |-|-|
 | `Handlers.new(tolerance, read_precharge)` | Starts one slot's handlers. The reader returns millivolts, and is called just before the power stage. It may wait for the voltage to settle. If it fails or is out of tolerance, the card is unwound. |
+| `handlers.on_pair(stage, action, reversal)` | Adds an action and its reversal, as `on` and then `on_undo` would. But if the stage stops halfway, the reversals of its actions that succeeded still run, last to first, before any earlier stage is undone. |
 | `handlers.on(stage, action)` | Adds an action. A stage's actions run in the order that they were added, until one fails. |
-| `handlers.on_undo(stage, undo)` | Adds an undo. A stage's undos run last to first. One that fails is reported, and the rest still run. |
+| `handlers.on_undo(stage, undo)` | Adds an undo, which only runs if its stage completed. A stage's undos, reversals included, run last to first. One that fails is reported, and the rest still run. |
 | `handlers.begin()` | Starts an insertion, with no contact made. It can't be copied or dropped, so it has to be finished. |
 | `insertion.feed(event)` | Takes `:made(stage)` or `:broke(stage)`, and runs all that it calls for. |
 | `insertion.status()` | Returns `:mating`, `:mated` or `:unwound`. |
 | `insertion.unwind()` | Undoes the completed stages now, as for an eject button or a card that has stalled. |
 | `insertion.finish()` | Returns `:mated` or `:unwound(cause, failed_undos)`. A card that's partway in is unwound first. |
 
-Actions, undos and the reader may use ports, wait, and `fail Fault { reason }`. One that panics is logged, and counts as having failed with the reason `the work panicked`.
+Actions, undos, reversals and the reader may use ports, wait, and `fail Fault { reason }`. One that panics is logged, and counts as having failed with the reason `the work panicked`.
 
-- **A stage that fails isn't undone.** An action that fails has to put back what its own stage has done, as the demo's `switch_on_supply` does. To cover a panic too, have it hold a value with a `cleanup`.
+- **Use a pair for anything that you switch on,** since a stage that stops halfway doesn't run the undos from `on_undo`.
+- **An action that fails or panics isn't reversed.** So switch on in one action and check the result in the next, as the demo does. Otherwise the action has to put back its own work, which a value with a `cleanup` does even after a panic.
 - **Keep the insertion for as long as the card is in,** so that pulling it runs the undos. Finishing a mated card leaves it running, with nothing to undo it.
 - **Debounce the contacts first.** Any contact that makes and then breaks is a pull, and an unwound insertion ignores all events. To try again, begin a new one, and feed it the contacts that are still made. After a pull, first wait for the card to be seated again or right out, or you'd power up a card that's on its way out.
 - **A contact that makes early waits** for the stages before it. There's no time limit, so call `unwind` if a card stalls.

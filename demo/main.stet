@@ -6,24 +6,19 @@ data Card { title: Text, events: List<Event>, millivolts: Int = 11_900, is_short
 
 fn say(line: Str) { Console.print("  {line}") }
 
-fn switch_on_supply(card: Card) {
-  say("supply on")
-  if card.is_shorted {
-    // A stage that fails isn't undone, so it puts back its own work first.
-    say("supply off")
-    fail Fault { reason: "overcurrent" }
-  }
+fn check_current(card: Card) {
+  if card.is_shorted { fail Fault { reason: "overcurrent" } }
 }
 
 fn slot_handlers(card: Card) -> Handlers {
   tolerance = Tolerance { target_millivolts: 12_000, margin_millivolts: 600 }
   var handlers = Handlers.new(tolerance, () => card.millivolts)
-  handlers.on(:precharge, () => say("current limiter on"))
-  handlers.on_undo(:precharge, () => say("current limiter off"))
-  handlers.on(:power, () => switch_on_supply(card))
-  handlers.on_undo(:power, () => say("supply off"))
-  handlers.on(:signals, () => say("bus up"))
-  handlers.on_undo(:signals, () => say("bus down"))
+  handlers.on_pair(:precharge, () => say("current limiter on"), () => say("current limiter off"))
+  handlers.on_pair(:power, () => say("supply on"), () => say("supply off"))
+
+  // The check is an action of its own, so that the supply is switched off again if it fails.
+  handlers.on(:power, () => check_current(card))
+  handlers.on_pair(:signals, () => say("bus up"), () => say("bus down"))
   handlers
 }
 
