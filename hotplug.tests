@@ -3,11 +3,12 @@ import sim
 import tasks
 
 // Stands for the hardware, and records each job that it's given. A job that's broken fails, and one
-// that's buggy panics.
+// that's buggy panics. One that's slow sleeps first, and carries on however the sleep ends.
 shared type FakeShelf {
   jobs: List<Text> = [],
   broken: List<Text> = [],
   buggy: List<Text> = [],
+  delays: Map<Text, Duration> = Map(),
   millivolts: Int = 12_000,
 }
 
@@ -16,6 +17,8 @@ shared port Shelf = FakeShelf {
   break_job,
   add_bug,
   has_bug,
+  slow_down,
+  delay,
   set_voltage,
   voltage,
   take_jobs,
@@ -29,6 +32,8 @@ fn FakeShelf.attempt(edit self, job: Str) -> Bool {
 fn FakeShelf.break_job(edit self, job: Str) { @broken.push(job) }
 fn FakeShelf.add_bug(edit self, job: Str) { @buggy.push(job) }
 fn FakeShelf.has_bug(self, job: Str) -> Bool { @buggy.has(job) }
+fn FakeShelf.slow_down(edit self, job: Str, delay: Duration) { @delays[job] = delay }
+fn FakeShelf.delay(self, job: Str) -> Duration? { @delays.get(job) }
 fn FakeShelf.set_voltage(edit self, millivolts: Int) { @millivolts = millivolts }
 fn FakeShelf.voltage(self) -> Int { @millivolts }
 
@@ -41,6 +46,7 @@ const twelve_volts = Tolerance { target_millivolts: 12_000, margin_millivolts: 6
 
 fn work(job: Str) {
   succeeded = Shelf.attempt(job)
+  if Shelf.delay(job) is some(delay) { _ = tasks.sleep(delay) }
   if Shelf.has_bug(job) { panic("a bug in a handler") }
   if not succeeded { fail Fault { reason: job } }
 }
@@ -598,6 +604,37 @@ test "an action that panics isn't reversed, but those before it are" {
   expect runs.keeping(() => slide_in(card_handlers()))
     == :unwound(:action_failed(:power, panicked), [])
   expect Shelf.take_jobs() == "{up_to_fan}, supply on, {from_fan}"
+}
+
+const gave_up = Outcome.unwound(:abandoned, [])
+
+test "no action starts after one that slept past the deadline" {
+  Shelf.slow_down("ground check", 1s)
+  expect runs.keeping(() => tasks.limit_waits(50ms, () => slide_in(card_handlers()))) == gave_up
+  expect Shelf.take_jobs() == "ground check, ground undo"
+}
+
+test "no action starts in a task that was already past its deadline" {
+  expect runs.keeping(() => tasks.limit_waits(0s, () => slide_in(card_handlers()))) == gave_up
+  expect Shelf.take_jobs() == ""
+}
+
+test "a stage that's canceled halfway has its pairs reversed, and they can wait" {
+  sim.set_max_delay(0ms)
+  Shelf.slow_down("fan on", 1h)
+  Shelf.slow_down("fan off", 100ms)
+  start = Clock.monotonic()
+  interruption = each(Interruption.all)
+  expect runs.keeping(() => slide_in_interrupted(card_handlers(), interruption)) == gave_up
+  expect Shelf.take_jobs() == "{up_to_fan}, {from_fan}"
+  expect Clock.monotonic() - start == 1s + 100ms
+}
+
+test "a card whose last action succeeds after a cancel is mated" {
+  Shelf.slow_down("bus up", 1h)
+  interruption = each(Interruption.all)
+  expect runs.keeping(() => slide_in_interrupted(card_handlers(), interruption)) == :mated
+  expect Shelf.take_jobs() == "{up_to_fan}, supply on, power good, bus up"
 }
 
 // A handler that's added after those of `shelf_handlers`. Its jobs are named for its position.
