@@ -396,12 +396,16 @@ fn hanging_handlers(undo_time: Duration) -> Handlers {
 
 type Interruption = deadline | cancel
 
+fn interrupt_after<R>(time: Duration, interruption: Interruption, task: fn() -> R) -> R {
+  match interruption {
+    :deadline => tasks.limit_waits(time, task)
+    :cancel => tasks.cancel_when(task, () => { _ = tasks.sleep(time) })
+  }
+}
+
 // Slides a card in, in a task that's interrupted after a second.
 fn slide_in_interrupted(handlers: Handlers, interruption: Interruption) -> Outcome {
-  match interruption {
-    :deadline => tasks.limit_waits(1s, () => slide_in(handlers))
-    :cancel => tasks.cancel_when(() => slide_in(handlers), () => { _ = tasks.sleep(1s) })
-  }
+  interrupt_after(1s, interruption, () => slide_in(handlers))
 }
 
 const signals_interrupted = Cause.action_failed(:signals, Fault { reason: "interrupted" })
@@ -646,6 +650,8 @@ type Model {
   broken: List<Text>,
   buggy: List<Text>,
   millivolts: Int,
+  hanging: Text?,
+  is_canceled: Bool = false,
   made: Set<Stage> = Set(),
   completed: Set<Stage> = Set(),
   stack: List<(Stage, Text)> = [],
@@ -657,6 +663,7 @@ type Model {
 // Returns the job's fault, if it has one.
 fn Model.attempt(edit self, job: Str) -> Fault? {
   @jobs.push(job)
+  if @hanging == job { @is_canceled = true }
   if @buggy.has(job) { panicked } else if @broken.has(job) { Fault { reason: job } } else { none }
 }
 
@@ -682,6 +689,7 @@ fn Model.unwind(edit self, cause: Cause) {
 // Returns what stopped the stage from completing, if anything did.
 fn Model.run(edit self, stage: Stage) -> Cause? {
   if stage is :power {
+    if @is_canceled { return :abandoned }
     if @attempt("read") is some(fault) { return :voltage_unreadable(fault) }
     if not (11_400 <= @millivolts <= 12_600) { return :out_of_tolerance(@millivolts) }
   }
@@ -690,6 +698,7 @@ fn Model.run(edit self, stage: Stage) -> Cause? {
   earlier_undos = @stack.size
   for (action, undo) in @registered(stage) {
     job = action else continue
+    if @is_canceled { return :abandoned }
     if @attempt(job) is some(fault) { return :action_failed(stage, fault) }
     if undo is some(reversal) { @stack.push((stage, reversal)) }
   }
@@ -727,7 +736,8 @@ fn Model.finish(edit self) -> Outcome {
 }
 
 // Feeds the events to an insertion and to the model, and compares what they do after each one.
-// The controller calls `unwind` just after the event at `eject_at`, if there is one.
+// The controller calls `unwind` just after the event at `eject_at`, if there is one. The
+// `hanging` job, or the wait for the `hanging` event, lasts until the task is interrupted.
 fn compare_with_model(
   events: [Event],
   broken: [Text],
@@ -735,9 +745,11 @@ fn compare_with_model(
   extras: [Extra] = [],
   eject_at: Int? = none,
   buggy: [Text] = [],
+  hanging: Text? = none,
 ) {
   for job in broken { Shelf.break_job(job) }
   for job in buggy { Shelf.add_bug(job) }
+  if hanging is some(job) { Shelf.slow_down(job, 1h) }
   sim.allow_panics(buggy.size)
   Shelf.set_voltage(millivolts)
   runs.keeping(() => {
@@ -751,8 +763,13 @@ fn compare_with_model(
       }
     }
 
-    var insertion = handlers.begin(), model = Model { extras, broken, buggy, millivolts }
+    var insertion = handlers.begin(), model = Model { extras, broken, buggy, millivolts, hanging }
     for at, event in events {
+      if hanging == "event {at}" {
+        _ = tasks.sleep(1h)
+        model.is_canceled = true
+      }
+
       insertion.feed(event)
       model.feed(event)
       expect Shelf.take_jobs() == replace(edit model.jobs, []).join(", ")
@@ -844,6 +861,67 @@ test "any mix of handlers, in a stage that stops at any of them, agrees with the
   } else {
     compare_with_model(events, [], 12_000, extras, buggy: [stop, "undo extra 1"])
   }
+}
+
+type Hang = job(Job) | event(Position)
+
+fn Hang.text(self) -> Text {
+  match self {
+    :job(job) => job.text()
+    :event(at) => "event {at}"
+  }
+}
+
+test "any handlers, in a task that's interrupted at any point, agree with the model" (
+  extras: List<Extra>,
+  broken: Jobs,
+  buggy: Jobs,
+  first: List<Stage>,
+  rest: List<Event>,
+  millivolts: Millivolts,
+  hang: Hang,
+  interruption: Interruption,
+) {
+  interrupt_after(
+    10m,
+    interruption,
+    () => compare_with_model(
+      (first + Stage.all).map(Event.made) + rest,
+      broken.map(job => job.text()),
+      millivolts,
+      extras,
+      buggy: buggy.map(job => job.text()),
+      hanging: hang.text(),
+    ),
+  )
+}
+
+test "an interruption at each job or event, of a card that's pulled, agrees with the model" {
+  jobs = Stage.all.map(Job.action) + [Job.reading, :extra(0), :extra(2), :reversal(0)]
+  hanging = each(jobs.map(Hang.job) + List.filled_by(6, at => Hang.event(at))).text()
+  extras = [Extra.pair(:power), :undo(:power), :pair(:power)]
+  events = Stage.all.map(Event.made) + [Event.broke(:signals)]
+  broken = each("", hanging)
+  interrupt_after(10m, each(Interruption.all), () => {
+    compare_with_model(events, [broken], 12_000, extras, hanging: hanging)
+  })
+}
+
+test "no action starts after a cancel, whichever order the tasks run in" {
+  turns = each(0..12)
+  _ = simulate(only: [], () => runs.keeping(() => {
+    tasks.cancel_when(
+      () => slide_in(shelf_handlers()),
+      () => {
+        for _ in 0..turns { _ = tasks.sleep(0s) }
+        _ = Shelf.attempt("cancel")
+      },
+    )
+  }))
+
+  jobs = Shelf.take_jobs().split_text(", ").list()
+  canceled_at = jobs.find("cancel") else panic("the other task always ends")
+  expect jobs[canceled_at + 1..].all(job => job.starts_with("undo"))
 }
 
 test "a pull at any depth, with any one failure, agrees with the model" {
