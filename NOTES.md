@@ -3,7 +3,6 @@
 ## Open questions about the spec
 - **Does the package have to work inside a C or Wasm library?** SPEC.md wants every insertion to end mated or unwound, so a handler's panic counts as its failure. That takes `tasks.isolated`, which Stet only has in native programs and JavaScript. The alternative is to call handlers directly in handler.stet, which builds anywhere, but then a panic leaves the slot powered.
 - **What if an undo fails?** SPEC.md doesn't say. The unwind goes on through every other undo, and reports each failure. So "unwound" means that every undo was run, and not that each one worked. If the supply won't switch off, the limiter and ground are still undone. The alternative is to stop at the first stage whose undo fails.
-- **Should a cancel or a deadline stop an insertion?** SPEC.md doesn't say. It only interrupts a handler that's waiting, so a canceled task whose actions don't wait goes on to switch on main power. The alternative is to unwind in place of starting the next stage.
 - **Should the voltage be watched after it's read?** SPEC.md only makes it a condition of reaching main power, so it's read once. A later sag does nothing unless the controller calls `unwind`.
 - **Should a mated card that's finished stay on?** SPEC.md lets an insertion end fully mated, so it does, and a later pull runs no undos. The alternative is for `finish` to return a value that can still be unwound.
 
@@ -15,6 +14,7 @@
 5. A stage never starts before its contact makes, or after an action has failed or the card has been pulled.
 6. An insertion ends fully mated or fully unwound.
 7. When a card is unwound, every paired action that succeeded has been reversed once, newest first, and no other has.
+8. No action starts in a task that has been canceled or is past its deadline.
 
 ## Other rules
 - Both ends of the tolerance are allowed.

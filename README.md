@@ -48,6 +48,7 @@ Actions, undos, reversals and the reader may use ports, wait, and `fail Fault { 
 
 - **Use a pair for anything that you switch on,** since a stage that stops halfway doesn't run the undos from `on_undo`.
 - **An action that fails or panics isn't reversed.** So switch on in one action and check the result in the next, as the demo does. Otherwise the action has to put back its own work, which a value with a `cleanup` does even after a panic.
+- **After a cancel or a deadline, no action starts and the voltage isn't read.** Where one is due, the card is unwound instead, with the cause `the controller gave up on the card`. That's all that a cancel does, so a mated card stays on, and a stage with no action left to start still completes. An action that fails because it was interrupted is still the cause.
 - **Keep the insertion for as long as the card is in,** so that pulling it runs the undos. Finishing a mated card leaves it running, with nothing to undo it.
 - **Debounce the contacts first.** Any contact that makes and then breaks is a pull, and an unwound insertion ignores all events. To try again, begin a new one, and feed it the contacts that are still made. After a pull, first wait for the card to be seated again or right out, or you'd power up a card that's on its way out.
 - **A contact that makes early waits** for the stages before it. There's no time limit, so call `unwind` if a card stalls.

@@ -12,16 +12,28 @@ pub fn Handler.new(take code: later fn() -> R fails Fault) -> Handler<R> {
   Handler { code }
 }
 
-// A panic ends only the handler, and counts as its failure, so that the card is still unwound.
-pub fn Handler.run(self) -> R fails Fault { fail_if_stopped(() => @code()) }
+// The code didn't start, because its task had been canceled or was past its deadline.
+pub data Canceled {}
 
-// The same, but the code can still wait after a cancel or a deadline.
+// A panic ends only the handler, and counts as its failure, so that the card is still unwound.
+pub fn Handler.run(self) -> R fails Fault | Canceled {
+  fail_if_stopped(() => {
+    // A cancel only arrives at a wait, and the last handler may have blocked without one. Starting
+    // this task may wait too, so the test belongs in here, with nothing between it and the code.
+    _ = tasks.sleep(0s)
+    if tasks.is_canceled() { fail Canceled {} }
+    @code()
+  })
+}
+
+// The same, but the code still starts, and can still wait, after a cancel or a deadline.
 pub fn Handler.run_as_cleanup(self) -> R fails Fault {
   // The runtime stops a canceled task that keeps trying to wait. The outer cleanup keeps that from
   // happening to the whole unwind, and the inner one has it happen to a handler that won't give up.
   as_cleanup(() => fail_if_stopped(() => as_cleanup(() => @code())))
 }
 
-fn fail_if_stopped<R: Copy + Owned>(work: concurrent fn() -> R fails Fault) -> R fails Fault {
+fn fail_if_stopped<R: Copy + Owned, E: Copy>(work: concurrent fn() -> R fails E) -> R
+    fails E | Fault {
   tasks.isolated(work) catch tasks.StopReport(report) { fail Fault { reason: "{report}" } }
 }

@@ -1,5 +1,5 @@
 // Runs a hot-swappable card's actions stage by stage as its contacts make, and undoes what they
-// did, newest first, if an action fails or the card is pulled.
+// did, newest first, if an action fails, the card is pulled or the task is canceled.
 
 pub module
 
@@ -7,7 +7,7 @@ part specs
 
 must only panic explicitly
 
-import ./handler { Handler }
+import ./handler { Canceled, Handler }
 import ./plan { Plan }
 
 // The claims here and in proved.stet would miss a handler that was reached in some other way.
@@ -99,28 +99,29 @@ pub fn Handlers.on_pair(edit self, stage: Stage, take action: Action, take rever
 }
 
 // A stage that stops halfway has its pairs reversed before this fails.
-fn Handlers.run_stage(self, stage: Stage, edit failed_undos: List<FailedUndo>) fails Fault {
+fn Handlers.run_stage(self, stage: Stage, edit failed_undos: List<FailedUndo>)
+    fails Fault | Canceled {
   // Its actions start in order, once each, and none starts after one has failed.
   claim before Handlers.run_action(_, of, at) { of == stage and is_next_action(stage, at) }
 
   // It succeeds only if they all did, and otherwise fails with the fault of the one that didn't.
   claim fails == Handlers.run_action failed
   claim if succeeds { all_actions_succeeded(self, stage) }
-  claim every Handlers.run_action failed fault { fails fault }
+  claim every Handlers.run_action failed failure { fails failure }
 
   // No other stage's action is run.
   claim every Handlers.run_action(_, of, _) returned _ { of == stage }
 
   for at in 0..@stages[Int(stage)].actions.size {
-    @run_action(stage, at) catch fault {
+    @run_action(stage, at) catch failure {
       failed_undos.append(@reverse_actions(stage, succeeded: at))
-      fail fault
+      fail failure
     }
   }
 }
 
 // A claim can't name a stored handler, so each kind is only run by a function that it can name.
-fn Handlers.run_action(self, stage: Stage, at: Size) fails Fault {
+fn Handlers.run_action(self, stage: Stage, at: Size) fails Fault | Canceled {
   proved require at < @actions(stage).size
 
   @stages[Int(stage)].actions[at].run()
@@ -163,7 +164,7 @@ fn Handlers.run_undo(self, stage: Stage, at: Size) fails Fault {
   @stages[Int(stage)].undos[at].handler.run_as_cleanup()
 }
 
-fn Handlers.read_voltage(self) -> Int fails Fault { @read_precharge.run() }
+fn Handlers.read_voltage(self) -> Int fails Fault | Canceled { @read_precharge.run() }
 
 pub type Status = mating | mated | unwound
 
@@ -205,7 +206,8 @@ pub fn Insertion.status(self) -> Status {
 }
 
 // Runs all the actions or undos that the event calls for. A mated card is unwound too if it's
-// pulled, and once an insertion is unwound, no event has any effect.
+// pulled, and once an insertion is unwound, no event has any effect. In a task that's canceled or
+// past its deadline, the card is unwound in place of starting an action or reading the voltage.
 pub fn Insertion.feed(edit self, event: Event) uses tasks {
   spec start = old @plan
   spec is_pull = event is :broke(stage) and start.is_made(stage)
@@ -291,13 +293,20 @@ fn advance(handlers: Handlers, edit plan: Plan, edit failed_undos: List<FailedUn
     match plan.next_step() {
       :wait => return
       :read_voltage => {
-        plan.check_voltage(handlers.read_voltage()) catch fault {
-          plan.stop(:voltage_unreadable(fault))
+        plan.check_voltage(handlers.read_voltage()) catch failure {
+          match failure {
+            Fault(fault) => plan.stop(:voltage_unreadable(fault))
+            Canceled(_) => plan.stop(:abandoned)
+          }
         }
       }
       :run(stage) => {
-        handlers.run_stage(stage, edit failed_undos) catch fault {
-          plan.stop(:action_failed(stage, fault))
+        handlers.run_stage(stage, edit failed_undos) catch failure {
+          match failure {
+            Fault(fault) => plan.stop(:action_failed(stage, fault))
+            Canceled(_) => plan.stop(:abandoned)
+          }
+
           continue
         }
 

@@ -641,6 +641,48 @@ test "a card whose last action succeeds after a cancel is mated" {
   expect Shelf.take_jobs() == "{up_to_fan}, supply on, power good, bus up"
 }
 
+test "a cancel doesn't hold up a stage with no actions, but keeps the voltage from being read" {
+  runs.keeping(() => {
+    var handlers = Handlers.new(twelve_volts, () => {
+      work("read")
+      12_000
+    })
+
+    for stage in Stage.all { handlers.on_undo(stage, () => work("undo {stage.name}")) }
+    expect tasks.limit_waits(0s, () => slide_in(handlers)) == gave_up
+  })
+
+  expect Shelf.take_jobs() == "undo precharge, undo ground, undo shield"
+}
+
+test "a card with no action left to start is mated after a cancel, and stays mated" {
+  Shelf.slow_down("read", 1h)
+  runs.keeping(() => {
+    var handlers = Handlers.new(twelve_volts, () => {
+      work("read")
+      12_000
+    })
+
+    for stage in Stage.all { handlers.on_undo(stage, () => work("undo {stage.name}")) }
+    interrupt_after(1s, each(Interruption.all), () => {
+      var insertion = handlers.begin()
+      for stage in Stage.all[..] + Stage.all { insertion.feed(:made(stage)) }
+      expect insertion.finish() == :mated
+    })
+  })
+
+  expect Shelf.take_jobs() == "read"
+}
+
+test "a deadline on one event doesn't unwind the card, or hold up the next event" {
+  Shelf.slow_down("ground check", 1s)
+  runs.keeping(() => {
+    var insertion = card_handlers().begin()
+    for stage in Stage.all { tasks.limit_waits(500ms, () => insertion.feed(:made(stage))) }
+    expect insertion.finish() == :mated
+  })
+}
+
 // A handler that's added after those of `shelf_handlers`. Its jobs are named for its position.
 type Extra = action(Stage) | undo(Stage) | pair(Stage)
 

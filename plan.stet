@@ -29,7 +29,7 @@ pub type Cause =
   | action_failed(Stage, Fault)
   | voltage_unreadable(Fault)
   | out_of_tolerance(Int)  // It holds the reading, in millivolts.
-  | abandoned              // The controller gave up on it.
+  | abandoned              // The controller gave up on it, or its task was canceled.
 
 Cause is Shown {
   fn text(self) -> Text {

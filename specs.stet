@@ -161,21 +161,26 @@ spec fn has_undo_failed(failed: FailedUndo) -> Bool {
   }
 }
 
-// An earlier cause is kept. A new one says just how an action or the voltage really went wrong.
+// An earlier cause is kept. A new one says just how an action or the voltage really went wrong, or
+// that a cancel kept one from starting.
 spec fn has_true_cause(start: Plan, plan: Plan) -> Bool {
   if start.cause is not none {
     plan.cause == start.cause
   } else {
     match plan.cause {
       none => true
-      some(:action_failed(stage, fault)) => any Handlers.run_action(_, of, _) failed real {
+      some(:action_failed(stage, fault)) => any Handlers.run_action(_, of, _) failed Fault(real) {
         of == stage and real == fault
       }
-      some(:voltage_unreadable(fault)) => any Handlers.read_voltage failed real { real == fault }
+      some(:voltage_unreadable(fault)) => any Handlers.read_voltage failed Fault(real) {
+        real == fault
+      }
       some(:out_of_tolerance(millivolts)) => last Handlers.read_voltage returned real
         and real == millivolts
         and not start.tolerance.allows(millivolts)
-      some(:pulled(_) | :abandoned) => false
+      some(:abandoned) =>
+        Handlers.run_action failed Canceled(_) or Handlers.read_voltage failed Canceled(_)
+      some(:pulled(_)) => false
     }
   }
 }
