@@ -1,0 +1,33 @@
+#!/bin/sh
+# `must finish` binds importers, but a type's own module can always take it apart. This checks that
+# hotplug.stet can't be given a way to end an insertion that leaves the card partway on.
+set -eu
+
+copy=$(mktemp -d)
+trap 'rm -rf "$copy"' EXIT
+cp ./*.stet "$copy"
+
+# Checks a copy of the package, with the given lines added to hotplug.stet.
+check() {
+  { cat hotplug.stet; echo; printf '%s\n' "$@"; } > "$copy/hotplug.stet"
+  (cd "$copy" && stet check hotplug.stet 2>&1)
+}
+
+# Expects that check to fail with an error code.
+refuse() {
+  code=$1
+  shift
+  if report=$(check "$@") || ! echo "$report" | grep -q "error: $code:"; then
+    printf 'expected %s for: %s\n%s\n' "$code" "$*" "$report"
+    exit 1
+  fi
+}
+
+check 'pub fn Insertion.release(take self) -> Outcome uses tasks { @finish() }'
+
+refuse not-finished \
+  'pub fn Insertion.release(take self) -> Status {' \
+  '  status = @status()' \
+  '  Insertion { .. } = take self' \
+  '  status' \
+  '}'
