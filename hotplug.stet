@@ -20,6 +20,11 @@ claim never uses Handlers.run_stage except [Insertion.feed, Insertion.unwind]
 claim never uses Handlers.undo_stage except [Insertion.feed, Insertion.unwind]
 claim never uses Handlers.read_voltage except [Insertion.feed, Insertion.unwind]
 
+// Only `finish` ends an insertion, and nothing can get a plan ready for it without the handlers.
+claim never uses Plan.finish except [Insertion.finish]
+claim never uses Plan.complete except [Insertion.feed, Insertion.unwind]
+claim never uses Plan.mark_undone except [Insertion.feed, Insertion.unwind]
+
 pub type Stage = plan.Stage
 pub type Event = plan.Event
 pub type Tolerance = plan.Tolerance
@@ -270,7 +275,7 @@ pub fn Insertion.finish(take self) -> Outcome uses tasks {
   var insertion = take self
   if insertion.status() is :mating { insertion.unwind() }
   Insertion { plan, failed_undos, .. } = take insertion
-  if plan.cause is some(cause) { :unwound(cause, failed_undos) } else { :mated }
+  if plan.finish() is some(cause) { :unwound(cause, failed_undos) } else { :mated }
 }
 
 // Takes the planned steps until there's nothing to do but wait.

@@ -51,15 +51,16 @@ const stage_count = 5
 type StageCount = Int where 0 <= it <= stage_count
 
 // What's known about one insertion. Stages complete from the first, and are undone from the last
-// that completed, so two counts say which they are.
-pub type Plan {
+// that completed, so two counts say which they are. It can't be copied, dropped or replaced, so
+// that hotplug.stet can't lose track of a card, even by taking its insertion apart.
+pub unique type Plan {
   pub readonly tolerance: Tolerance,
   pub readonly accepted_millivolts: Int? = none,
   made: [Bool; stage_count] = [false; stage_count],
   completed: StageCount = 0,
   undone: StageCount = 0,
   pub readonly cause: Cause? = none,  // Once it's set, nothing but undos are planned.
-}
+} must finish
   claim @undone <= @completed
   claim @is_stopped() or @undone == 0
   claim if @accepted_millivolts is some(millivolts) { @tolerance.allows(millivolts) }
@@ -140,6 +141,14 @@ pub fn Plan.mark_undone(edit self, stage: Stage) {
   proved require @next_step() == :undo(stage)
 
   @undone = @completed - Int(stage)
+}
+
+// Ends the plan, and returns why the card was unwound, or none if it's mated.
+internal fn Plan.finish(take self) -> Cause? {
+  proved require every stage: Stage { @is_live(stage) == not @is_stopped() }
+
+  Plan { cause, .. } = take self
+  cause
 }
 
 // The claims above are written in terms of these definitions.

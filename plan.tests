@@ -18,6 +18,7 @@ fn steps_after(events: [Event], millivolts: Int = 12_000) -> List<Step> {
     }
   }
 
+  Plan { .. } = take plan
   steps
 }
 
@@ -61,7 +62,7 @@ test "the first cause of a stop is the one that's kept" {
   }
 
   plan.stop(:abandoned)
-  expect plan.cause == :pulled(:power)
+  expect plan.finish() == :pulled(:power)
 }
 
 test "the voltage is read only once precharge has completed and the power contact has made" {

@@ -31,3 +31,24 @@ refuse not-finished \
   '  Insertion { .. } = take self' \
   '  status' \
   '}'
+
+refuse other-route \
+  'pub fn release(take insertion: Insertion) -> Cause? {' \
+  '  Insertion { plan, .. } = take insertion' \
+  '  plan.finish()' \
+  '}'
+
+refuse not-finished \
+  'pub fn Insertion.release(take self) -> Outcome uses tasks {' \
+  '  var insertion = take self' \
+  '  insertion.plan = Plan.new(insertion.handlers.tolerance)' \
+  '  insertion.finish()' \
+  '}'
+
+refuse other-route \
+  'pub fn Insertion.release(take self) -> Outcome uses tasks {' \
+  '  var insertion = take self' \
+  '  insertion.plan.stop(:abandoned)' \
+  '  while insertion.plan.next_step() is :undo(stage) { insertion.plan.mark_undone(stage) }' \
+  '  insertion.finish()' \
+  '}'
