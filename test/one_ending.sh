@@ -52,3 +52,18 @@ refuse other-route \
   '  while insertion.plan.next_step() is :undo(stage) { insertion.plan.mark_undone(stage) }' \
   '  insertion.finish()' \
   '}'
+
+# That leaves plan.stet free to take a plan apart, and hotplug.stet to move one to other handlers.
+# Given a field that must be finished, a type gets an error at each place that takes it apart.
+for file in hotplug.stet plan.stet; do
+  cp ./*.stet "$copy"
+  {
+    awk '{ print } /^pub unique type (Insertion|Plan) \{$/ { print "  probe: Probe? = none," }' "$file"
+    echo 'unique type Probe {} must finish'
+  } > "$copy/$file"
+  report=$(cd "$copy" && stet check hotplug.stet 2>&1) || true
+  if ! echo "$report" | grep -qF '(not-finished): 1 error.'; then
+    printf 'expected only `finish` to take apart the type in %s\n%s\n' "$file" "$report"
+    exit 1
+  fi
+done
