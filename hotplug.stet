@@ -109,15 +109,28 @@ fn Handlers.run_stage(self, stage: Stage, edit failed_undos: List<FailedUndo>)
   // Its actions start in order, once each, and none starts after one has failed.
   claim before Handlers.run_action(_, of, at) { of == stage and is_next_action(stage, at) }
 
-  // It succeeds only if they all did, and otherwise fails with the fault of the one that didn't.
+  // It succeeds only if they all did, and otherwise fails just as the one that didn't.
   claim fails == Handlers.run_action failed
   claim if succeeds { all_actions_succeeded(self, stage) }
   claim every Handlers.run_action failed failure { fails failure }
 
-  // No other stage's action is run.
-  claim every Handlers.run_action(_, of, _) returned _ { of == stage }
+  // No other stage's action or undo is run.
+  claim leaves_other_stages(stage)
+
+  // If it fails, the pairs that succeeded are reversed, and nothing else is ever undone here.
+  claim before Handlers.run_undo(_, of, at) {
+    of == stage and is_next_reversal(self, stage, at) and leaves_other_stages(stage)
+  }
+
+  claim if succeeds { Handlers.run_undo never called }
+  claim if fails { pairs_are_reversed(self, stage) }
+  claim reports_failed_undos(old failed_undos, failed_undos)
 
   for at in 0..@stages[Int(stage)].actions.size {
+    invariant every action: Size {
+      (Handlers.run_action(_, stage, action) returned _) == (action < at)
+    }
+
     @run_action(stage, at) catch failure {
       failed_undos.append(@reverse_actions(stage, succeeded: at))
       fail failure
@@ -134,7 +147,10 @@ fn Handlers.run_action(self, stage: Stage, at: Size) fails Fault | Canceled {
 
 fn Handlers.undo_stage(self, stage: Stage) -> List<FailedUndo> {
   // Its undos run last to first, once each, and all of them run whichever fail.
-  claim before Handlers.run_undo(_, of, at) { of == stage and is_next_undo(self, stage, at) }
+  claim before Handlers.run_undo(_, of, at) {
+    of == stage and is_next_undo(self, stage, at) and leaves_other_stages(stage)
+  }
+
   claim every of: Stage {
     if of == stage { all_undos_ran(self, of) } else { Handlers.run_undo(stage: of) never called }
   }
@@ -152,8 +168,21 @@ fn Handlers.undo_stage(self, stage: Stage) -> List<FailedUndo> {
 
 // Runs the reversals of the stage's first few actions, last to first, and returns those that fail.
 fn Handlers.reverse_actions(self, stage: Stage, succeeded: Size) -> List<FailedUndo> {
+  claim before Handlers.run_undo(_, of, at) {
+    of == stage
+      and at < @undos(stage).size
+      and @undos(stage)[at].reverses_one_of(succeeded)
+      and has_reversed_from(self, stage, succeeded, at + 1)
+  }
+
+  claim has_reversed_from(self, stage, succeeded, 0)
+  claim leaves_other_stages(stage)
+  claim reports_failed_undos([], result)
+
   var failures = List<FailedUndo>()
   for at, undo in reverse @stages[Int(stage)].undos {
+    invariant has_reversed_from(self, stage, succeeded, at)
+
     if undo.reverses is some(action) and action < succeeded {
       @run_undo(stage, at) catch fault { failures.push(FailedUndo { stage, fault }) }
     }
@@ -291,6 +320,7 @@ fn advance(handlers: Handlers, edit plan: Plan, edit failed_undos: List<FailedUn
   claim reports_failed_undos(old failed_undos, failed_undos) and has_true_cause(start, plan)
 
   loop {
+    invariant reports_failed_undos(old failed_undos, failed_undos) and has_true_cause(start, plan)
     invariant matches_calls(start, plan)
     invariant stages_match_actions(handlers) and stages_match_undos(handlers)
     decreases plan.steps_left()

@@ -2,7 +2,7 @@
 // over the whole life of an insertion, whatever the controller does and whichever handlers fail.
 import ./hotplug {
   Event, Handlers, Outcome, Stage, all_actions_succeeded, all_undos_ran, is_next_action,
-  is_next_undo, reports_failed_undos,
+  is_next_reversal, is_next_undo, pairs_are_reversed, reports_failed_undos,
 }
 
 pub type Command = feed(Event) | unwind
@@ -76,15 +76,36 @@ pub fn whole_insertion(handlers: Handlers, commands: [Command]) -> Outcome {
     }
   }
 
-  // An undo only runs if all of its stage's actions succeeded, and after those of every newer stage
-  // that completed. A stage's undos run last to first, once each.
+  // A stage's own undo only runs if the stage completed, with all of its actions succeeding.
   claim before Handlers.run_undo(_, stage, at) {
-    has_succeeded(stage)
-      and all_actions_succeeded(handlers, stage)
-      and is_next_undo(handlers, stage, at)
-      and every newer: Stage {
-        if Int(newer) > Int(stage) and has_succeeded(newer) { all_undos_ran(handlers, newer) }
+    at < handlers.undos(stage).size
+      and if handlers.undos(stage)[at].reverses is none {
+        has_succeeded(stage) and all_actions_succeeded(handlers, stage)
       }
+  }
+
+  // A completed stage's undos run last to first, once each.
+  claim before Handlers.run_undo(_, stage, at) {
+    not has_succeeded(stage)
+      or (all_actions_succeeded(handlers, stage) and is_next_undo(handlers, stage, at))
+  }
+
+  // So do the reversals of any other stage's actions that succeeded, and nothing else of it runs.
+  claim before Handlers.run_undo(_, stage, at) {
+    has_succeeded(stage) or is_next_reversal(handlers, stage, at)
+  }
+
+  // An undo runs after those of every newer stage, whether that completed or stopped halfway.
+  claim before Handlers.run_undo(_, stage, _) {
+    every newer: Stage {
+      if Int(newer) > Int(stage) {
+        if has_succeeded(newer) {
+          all_undos_ran(handlers, newer)
+        } else {
+          pairs_are_reversed(handlers, newer)
+        }
+      }
+    }
   }
 
   // No undo of a completed stage is left out of an unwind, and a mated card has had none run.

@@ -64,9 +64,11 @@ spec fn matches_calls(start: Plan, plan: Plan) -> Bool {
     and (plan.accepted_millivolts is not none) == has_good_voltage(start)
     and (start.accepted_millivolts is none or Handlers.read_voltage never called)
     and (plan.is_stopped() or Handlers.undo_stage never called)
+    and (not start.is_stopped() or Handlers.run_stage never called)
     and every stage: Stage {
       plan.is_made(stage) == start.is_made(stage)
         and plan.has_completed(stage) == has_completed(start, stage)
+        and (Handlers.run_stage(stage: stage) never failed or not plan.has_completed(stage))
         and plan.is_undone(stage) == is_undone(start, stage)
     }
 }
@@ -87,6 +89,7 @@ internal spec fn Insertion.matches_calls(self, handlers: Handlers) -> Bool {
       or (last Handlers.read_voltage returned millivolts and @plan.tolerance.allows(millivolts)))
     and every stage: Stage {
       @plan.has_completed(stage) == (Handlers.run_stage(stage: stage) returned _)
+        and (Handlers.run_stage(stage: stage) never failed or not @plan.has_completed(stage))
         and @plan.is_undone(stage) == (Handlers.undo_stage(stage: stage) called)
     }
 }
@@ -116,9 +119,11 @@ spec fn stages_match_actions(handlers: Handlers) -> Bool {
     and every stage: Stage {
       Handlers.run_stage(stage: stage) never returned _ or all_actions_succeeded(handlers, stage)
     }
-    and (Handlers.run_action failed or every stage: Stage {
-      Handlers.run_stage(stage: stage) returned _ or Handlers.run_action(stage: stage) never called
-    })
+    and every stage: Stage {
+      Handlers.run_stage(stage: stage) returned _
+        or Handlers.run_stage(stage: stage) failed
+        or Handlers.run_action(stage: stage) never called
+    }
 }
 
 // The stage's earlier actions have succeeded, this one hasn't started, and no action has failed.
@@ -132,17 +137,67 @@ internal spec fn all_undos_ran(handlers: Handlers, stage: Stage) -> Bool {
   every at in 0..handlers.undos(stage).size { Handlers.run_undo(_, stage, at) called }
 }
 
-// Undoing a stage runs all of its undos, and nothing else runs any.
+// Undoing a stage runs all of its undos, and one that stops halfway has its pairs reversed. Nothing
+// else runs any.
 spec fn stages_match_undos(handlers: Handlers) -> Bool {
   every stage: Stage {
     (Handlers.undo_stage(stage: stage) never called or all_undos_ran(handlers, stage))
-      and (Handlers.undo_stage(stage: stage) called or Handlers.run_undo(stage: stage) never called)
+      and (Handlers.run_stage(stage: stage) never failed or pairs_are_reversed(handlers, stage))
+      and (Handlers.undo_stage(stage: stage) called
+        or Handlers.run_stage(stage: stage) failed
+        or Handlers.run_undo(stage: stage) never called)
   }
+}
+
+// No action or undo of any other stage has been run.
+spec fn leaves_other_stages(stage: Stage) -> Bool {
+  every other: Stage {
+    other == stage
+      or (Handlers.run_action(stage: other) never called
+        and Handlers.run_undo(stage: other) never called)
+  }
+}
+
+// The undo reverses one of the stage's first few actions.
+spec fn Undo.reverses_one_of(self, count: Size) -> Bool {
+  @reverses is some(action) and action < count
+}
+
+// From a position on, the reversals of those actions have run, and no other undo of the stage has.
+spec fn has_reversed_from(handlers: Handlers, stage: Stage, count: Size, from: Int) -> Bool {
+  every at, undo in handlers.undos(stage) {
+    (Handlers.run_undo(_, stage, at) called) == (at >= from and undo.reverses_one_of(count))
+  }
+}
+
+// The undo is a reversal, and its action has succeeded.
+spec fn reverses_success(stage: Stage, undo: Undo) -> Bool {
+  undo.reverses is some(action) and Handlers.run_action(_, stage, action) returned _
+}
+
+// The stage's actions that succeeded have had their reversals run, and no other undo of it has run.
+internal spec fn pairs_are_reversed(handlers: Handlers, stage: Stage) -> Bool {
+  every at, undo in handlers.undos(stage) {
+    (Handlers.run_undo(_, stage, at) called) == reverses_success(stage, undo)
+  }
+}
+
+// The stage has stopped halfway, and this is the newest of the reversals that it's still owed.
+internal spec fn is_next_reversal(handlers: Handlers, stage: Stage, at: Size) -> Bool {
+  Handlers.run_action(stage: stage) failed
+    and at < handlers.undos(stage).size
+    and reverses_success(stage, handlers.undos(stage)[at])
+    and Handlers.run_undo(_, stage, at) never called
+    and every newer in at + 1..handlers.undos(stage).size {
+      not reverses_success(stage, handlers.undos(stage)[newer])
+        or Handlers.run_undo(_, stage, newer) called
+    }
 }
 
 // The undos that were added to the stage after this one have run, and this one hasn't.
 internal spec fn is_next_undo(handlers: Handlers, stage: Stage, at: Size) -> Bool {
-  Handlers.run_undo(_, stage, at) never called
+  at < handlers.undos(stage).size
+    and Handlers.run_undo(_, stage, at) never called
     and every newer in at + 1..handlers.undos(stage).size {
       Handlers.run_undo(_, stage, newer) called
     }
