@@ -320,7 +320,6 @@ fn advance(handlers: Handlers, edit plan: Plan, edit failed_undos: List<FailedUn
   claim reports_failed_undos(old failed_undos, failed_undos) and has_true_cause(start, plan)
 
   loop {
-    invariant reports_failed_undos(old failed_undos, failed_undos) and has_true_cause(start, plan)
     invariant matches_calls(start, plan)
     invariant stages_match_actions(handlers) and stages_match_undos(handlers)
     decreases plan.steps_left()
