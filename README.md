@@ -58,27 +58,29 @@ Actions, undos, reversals and the reader may use ports, wait, and `fail Fault { 
 
 ## What's proved
 These hold for any events, any failures and any number of handlers, as long as no handler hangs, ends the process or calls back into this package. proved.stet has the rules for a whole insertion.
-- `on` and `on_undo` add a handler to the end of its own stage, and change nothing else. An insertion keeps the handlers that it began with.
+- `on`, `on_undo` and `on_pair` add their handlers to the end of their own stage, and change nothing else. A reversal is tied to the action that it came with. An insertion keeps the handlers that it began with.
 - No action starts until every action of every earlier stage has succeeded, so no stage is skipped. The order is shield, ground, precharge, power and signals. A stage's actions start in the order that they were added, and at most once each.
 - No action starts before its stage's contact has made, or after a failure or a pull.
 - The voltage is read at most once, after precharge has completed and the power contact has made. No power or signals action starts unless that reading was within the registered tolerance.
-- An unwind runs every undo of exactly the stages that completed, once each, even if some fail. The newest stage goes first, and a stage's undos run last to first.
+- An unwind runs every undo of the stages that completed, once each, even if some fail. The newest stage goes first, and a stage's undos run last to first. An undo from `on_undo` never runs for a stage that didn't complete.
+- When a card is unwound, every paired action that succeeded has had its reversal run once, newest first, and no other has. A stage that stops halfway has its reversals run before any earlier stage is undone.
 - No method that edits an insertion forgets a completed stage, counts one as completed or undone without running it, or revives an unwound card.
 - An insertion finishes with every action having succeeded or with every completed stage undone, and its outcome says which.
-- A pull, a failure or a bad voltage unwinds the card before `feed` returns. Otherwise `feed` doesn't unwind it, runs every stage whose own and earlier contacts are made, and leaves it mated once all five have completed.
+- A pull, a failure or a bad voltage unwinds the card before `feed` returns. So does an action or a reading that's held back for a cancel, and no action starts after that. Otherwise `feed` doesn't unwind it, runs every stage whose own and earlier contacts are made, and leaves it mated once all five have completed.
 - The reported cause is the first thing that went wrong, with the right stage, fault or reading.
-- Every undo that failed is reported with its stage and fault, and no other is.
+- Every undo or reversal that failed is reported with its stage and fault, and no other is.
 
-The compiler refuses a program that drops an insertion or finishes one twice, and test/misuse.sh checks that it does.
+The compiler refuses a program that drops an insertion or finishes one twice, and test/misuse.sh checks that it does. It also refuses a new function in hotplug.stet that ends an insertion other than through `finish`, since the plan inside one has to be finished too. test/one_ending.sh checks that, and fails if anything else in hotplug.stet or plan.stet takes an insertion or a plan apart.
 
-**Where the proofs stop.** A claim can't name a stored handler. So the proofs are about the calls of three one-line functions in hotplug.stet, `run_action`, `run_undo` and `read_voltage`, each of which runs one handler through handler.stet. The compiler refuses any other way to run one from outside that file. The proofs don't say what your handlers do to the hardware, or that an undo works. And they wouldn't see a new function in hotplug.stet that took an insertion apart in place of `finish`.
+**Where the proofs stop.** A claim can't name a stored handler. So the proofs are about the calls of three one-line functions in hotplug.stet, `run_action`, `run_undo` and `read_voltage`, each of which runs one handler through handler.stet. The compiler refuses any other way to run one from outside that file. The proofs don't say what your handlers do to the hardware, or that an undo works. Nor would anything catch a new function in hotplug.stet that gave a running insertion other handlers, or one in plan.stet that changed what a plan has recorded.
 
 ## What's only tested
 - That those three functions call the right handler, and pass on its fault or its reading unchanged.
+- That no action starts, and the voltage isn't read, after a cancel or a deadline, and that nothing else holds one back in that way.
 - That a handler that panics counts as one that failed.
 - That the failed undos are listed in the order that they ran, with one entry for each, even if two are alike.
-- That undos can wait after a cancel or a deadline, for the 5 seconds that NOTES.md gives them, and that the rest still run after that.
+- That undos and reversals can wait after a cancel or a deadline, for the 5 seconds that NOTES.md gives them, and that the rest still run after that.
 - That insertions don't affect each other, whether they share their handlers or run in tasks at the same time.
 - The wording of a cause and of a failed undo.
 
-The tests also compare each handler call, status and outcome with a plain model of the rules, over generated handlers, events, ejects, failures and panics.
+The tests also compare each handler call, status and outcome with a plain model of the rules, over generated handlers, pairs, events, ejects, failures, panics, cancels and deadlines.
