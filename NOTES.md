@@ -1,7 +1,7 @@
 # Notes
 
 ## Open questions about the spec
-None.
+- **Should a slot recover from a clock that has jumped?** An earlier time counts as the latest so far, as the ticket says. So after one sample from far in the future, or a counter that wraps, the slot's time stands still. Pulls and ejects still work, but a card that then rests halfway in never stalls, and keeps the limiter on. README.md warns of it.
 
 ## Rules that must always hold
 1. A stage's actions never start until every earlier stage's actions have succeeded.
@@ -12,6 +12,11 @@ None.
 6. An insertion ends fully mated or fully unwound.
 7. When a card is unwound, every paired action that succeeded has been reversed once, newest first, and no other has.
 8. No action starts in a task that has been canceled or is past its deadline.
+9. Once an undo or reversal has failed, a slot starts no action until it's cleared.
+10. A slot starts a stage only when its contact, and every earlier one, has read closed for the debounce time and still does.
+11. After any sample, a card with a made contact that read open has been unwound.
+
+Each card in a slot is an insertion, so rules 1 to 8 hold for each card.
 
 ## Other rules
 - Both ends of the tolerance are allowed.
@@ -25,3 +30,13 @@ None.
 - Handlers that are added after `begin` only apply to later insertions.
 - A cancel or a deadline only counts for the calls of `feed` that it covers. So a deadline on one event doesn't hold up the next, and a `feed` inside `as_cleanup` or `tasks.uncanceled` still starts actions.
 - After a task is canceled or passes its deadline, its undos and reversals have 5 seconds in all to wait for the hardware, counted from that moment. Once those are up, every remaining undo is still called, but its waits end at once, and one that keeps on trying is stopped and reported as having panicked. An undo that needs longer can wrap its work in `tasks.uncanceled`, which a package can't do for it. Otherwise undos have no time limit.
+
+## Other rules for a slot
+- With a debounce time of zero, a pull that opens all five contacts leaves the slot empty at once, unless it's locked. It's never seen to be off.
+- With a stall limit of zero, a card can stall in the very sample that begins it, after the stages that were due have run.
+- Any contact that makes starts the stall limit again, even one that's out of order.
+- A debounce time or a stall limit below zero acts as zero.
+- A card that's unwound before any stage has run still leaves the slot off, and counts as the latest unwind.
+- Clearing a slot keeps its latest unwind, with the failed undos.
+- A lock ends with its slot. One that's opened afterward starts empty, and runs every action for a seated card, even one that was left on.
+- A cancel or a deadline counts for a poll as it does for `feed`. A card that it unwinds leaves the slot off, so it has to come out before it's tried again.
