@@ -1,7 +1,7 @@
 import arrays
 
 // Reads a sample that's written as its time in ms, and a digit for each contact, as in `10:11100`.
-fn sample(written: Str) -> Sample {
+pub fn sample(written: Str) -> Sample {
   (ms, some(digits)) = written.cut(':') else panic("a sample has a colon")
   time = Duration.from_ms(ms.to_int() else panic("a sample starts with its time"))
   Sample { time, closed: arrays.map([0, 1, 2, 3, 4], at => digits[at] == '1') }

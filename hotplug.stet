@@ -7,8 +7,10 @@ part specs
 
 must only panic explicitly
 
+import ./contacts
 import ./handler { Canceled, Handler }
 import ./plan { Plan }
+import ./slot
 
 // The claims here and in proved.stet would miss a handler that was reached in some other way.
 claim never uses Handler.run except [Handlers.run_action, Handlers.read_voltage]
@@ -30,6 +32,10 @@ pub type Event = plan.Event
 pub type Tolerance = plan.Tolerance
 pub type Fault = plan.Fault
 pub type Cause = plan.Cause
+pub type Sample = contacts.Sample
+pub type Slot = slot.Slot
+pub type SlotState = slot.SlotState
+pub type Unwind = slot.Unwind
 
 pub type Action = later fn() fails Fault
 

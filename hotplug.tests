@@ -4,7 +4,7 @@ import tasks
 
 // Stands for the hardware, and records each job that it's given. A job that's broken fails, and one
 // that's buggy panics. One that's slow sleeps first, and carries on however the sleep ends.
-shared type FakeShelf {
+pub shared type FakeShelf {
   jobs: List<Text> = [],
   broken: List<Text> = [],
   buggy: List<Text> = [],
@@ -12,7 +12,7 @@ shared type FakeShelf {
   millivolts: Int = 12_000,
 }
 
-shared port Shelf = FakeShelf {
+pub shared port Shelf = FakeShelf {
   attempt,
   break_job,
   add_bug,
@@ -23,6 +23,8 @@ shared port Shelf = FakeShelf {
   voltage,
   take_jobs,
 }
+
+pub fn FakeShelf.new() -> FakeShelf { FakeShelf {} }
 
 fn FakeShelf.attempt(edit self, job: Str) -> Bool {
   @jobs.push(job)
@@ -42,9 +44,9 @@ fn FakeShelf.take_jobs(edit self) -> Text { replace(edit @jobs, []).join(", ") }
 
 with Shelf = FakeShelf {}
 
-const twelve_volts = Tolerance { target_millivolts: 12_000, margin_millivolts: 600 }
+pub const twelve_volts = Tolerance { target_millivolts: 12_000, margin_millivolts: 600 }
 
-fn work(job: Str) {
+pub fn work(job: Str) fails Fault {
   succeeded = Shelf.attempt(job)
   if Shelf.delay(job) is some(delay) { _ = tasks.sleep(delay) }
   if Shelf.has_bug(job) { panic("a bug in a handler") }
@@ -548,7 +550,7 @@ test "an action that panics has its cleanups run before the earlier stages are u
   expect Shelf.take_jobs() == "ramp, supply off, undo precharge"
 }
 
-fn work_or_report(job: Str, reason: Str) {
+pub fn work_or_report(job: Str, reason: Str) fails Fault {
   work(job) catch _ { fail Fault { reason } }
 }
 

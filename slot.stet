@@ -1,0 +1,80 @@
+// Looks after the cards in one slot, from raw contact readings. Each card is an insertion, which
+// this module can only drive, so it can't get around any of an insertion's rules.
+
+pub module
+
+must only panic explicitly
+
+import ./contacts { Contacts, Sample }
+import ./hotplug { Cause, FailedUndo, Handlers, Insertion, Stage }
+
+pub type SlotState = empty | mating | mated | off
+
+// Why a card was unwound, and which of its undos and reversals failed.
+pub data Unwind { cause: Cause, failed_undos: List<FailedUndo> }
+
+// What keeps a slot from starting anything after an unwind.
+type Hold = off
+
+// It can't be copied or dropped, so it has to end with `close`.
+pub unique type Slot {
+  handlers: Handlers,
+  contacts: Contacts,
+  insertion: Insertion,  // The card's. If there's no card, it's the next one's, with nothing made.
+  hold: Hold? = none,
+  pub readonly latest_unwind: Unwind? = none,
+} must finish
+
+// Opens an empty slot. It keeps the handlers as they are now.
+pub fn Slot.open(handlers: Handlers, debounce: Duration) -> Slot {
+  Slot { handlers, contacts: Contacts.new(debounce), insertion: handlers.begin() }
+}
+
+pub fn Slot.state(self) -> SlotState {
+  match @hold {
+    some(:off) => :off
+    none if @insertion.status() is :mated => :mated
+    none => if Stage.all.any(stage => @contacts.is_made(stage)) { :mating } else { :empty }
+  }
+}
+
+// Takes the next sample, and runs all the actions or undos that it calls for.
+pub fn Slot.poll(edit self, sample: Sample) uses tasks {
+  @contacts = @contacts.after(sample)
+  if @hold is none {
+    follow_contacts(edit @insertion, @contacts)
+    if @insertion.status() is :unwound { @end_card() }
+  }
+
+  if @hold == :off and @contacts.is_vacant() { @hold = none }
+}
+
+// Ends the slot. A mated card is left on, and one that's partway in is unwound.
+pub fn Slot.close(take self) -> (SlotState, Unwind?) uses tasks {
+  var slot = take self
+  if slot.state() is :mating { slot.end_card() }
+  state = slot.state()
+  Slot { insertion, latest_unwind, .. } = take slot
+  _ = insertion.finish()  // It's mated or has nothing made, so there's nothing to undo.
+  (state, latest_unwind)
+}
+
+fn Slot.end_card(edit self) {
+  if replace(edit @insertion, @handlers.begin()).finish() is :unwound(cause, failed_undos) {
+    @hold = :off
+    @latest_unwind = Unwind { cause, failed_undos }
+  }
+}
+
+// Tells the insertion the state of every contact. It ignores those that haven't changed.
+fn follow_contacts(edit insertion: Insertion, contacts: Contacts) {
+  // Pulls go first, so that no stage starts on a contact that has just broken. The first one that's
+  // fed is the cause, which has to be the one nearest to signals.
+  for stage in reverse Stage.all {
+    if not contacts.is_made(stage) { insertion.feed(:broke(stage)) }
+  }
+
+  for stage in Stage.all {
+    if contacts.is_made(stage) { insertion.feed(:made(stage)) }
+  }
+}

@@ -1,0 +1,146 @@
+import runs
+import ./contacts { sample }
+import ./hotplug { FakeShelf, Shelf, twelve_volts, work, work_or_report }
+
+with Shelf = FakeShelf.new()
+
+fn paired_handlers() -> Handlers {
+  var handlers = Handlers.new(twelve_volts, () => {
+    work("read")
+    11_900
+  })
+
+  handlers.on_pair(:precharge, () => work("limiter on"), () => work("limiter off"))
+  handlers.on_pair(:power, () => work("supply on"), () => work_or_report("supply off", "stuck"))
+  handlers.on_pair(:signals, () => work("bus up"), () => work("bus down"))
+  handlers
+}
+
+const comes_up = "limiter on, read, supply on, bus up"
+const goes_down = "bus down, supply off, limiter off"
+
+// Runs the steps on a new slot, and then closes it.
+fn with_slot(steps: fn(edit Slot), debounce: Duration = 10ms) -> (SlotState, Unwind?) {
+  runs.keeping(() => {
+    var slot = Slot.open(paired_handlers(), debounce)
+    steps(edit slot)
+    slot.close()
+  })
+}
+
+// Polls each of the samples, and expects the same state and calls after every one.
+fn Slot.expect_after(edit self, samples: Str, state: SlotState, calls: Str = "") {
+  for written in samples.words() {
+    @poll(sample(written))
+    expect (written, @state(), Shelf.take_jobs()) == (written, state, "{calls}")
+  }
+}
+
+fn Slot.cause(self) -> Text {
+  if @latest_unwind is some(unwind) { "{unwind.cause}" } else { "" }
+}
+
+fn unwound_by(cause: Cause) -> Unwind { Unwind { cause, failed_undos: [] } }
+
+test "a card whose contacts bounce comes up as each one settles" {
+  closed = with_slot(slot => {
+    expect slot.state() == :empty
+    slot.expect_after("0:11100 2:11000 3:11100", :empty)
+    slot.expect_after("10:11100 12:11110", :mating)
+    slot.expect_after("13:11111", :mating, "limiter on")
+    slot.expect_after("22:11111", :mating, "read, supply on")
+    slot.expect_after("23:11111", :mated, "bus up")
+    expect slot.latest_unwind is none
+  })
+
+  expect closed == (:mated, none) and Shelf.take_jobs() == ""
+}
+
+test "after a pull, the next card only comes up once the slot has been empty" {
+  closed = with_slot(slot => {
+    slot.expect_after("0:11111", :empty)
+    slot.expect_after("10:11111", :mated, comes_up)
+    slot.expect_after("50:11100", :off, goes_down)
+    expect slot.cause() == "the signals contact broke"
+    slot.expect_after("70:11111 90:11111 100:00000 105:10000 106:00000 115:00000", :off)
+    slot.expect_after("116:00000 200:11111", :empty)
+    slot.expect_after("210:11111", :mated, comes_up)
+    expect slot.cause() == "the signals contact broke"
+  })
+
+  expect closed == (:mated, unwound_by(:pulled(:signals))) and Shelf.take_jobs() == ""
+}
+
+test "a pull comes before a stage that's due in the same sample" {
+  _ = with_slot(slot => {
+    slot.expect_after("0:11100", :empty)
+    slot.expect_after("10:11100", :mating, "limiter on")
+    slot.expect_after("15:11110", :mating)
+    slot.expect_after("25:10110", :off, "limiter off")
+    expect slot.cause() == "the ground contact broke"
+  })
+}
+
+test "time that goes back doesn't settle a contact, or hide a pull" {
+  _ = with_slot(slot => {
+    slot.expect_after("5000000000:11111 4000000000:11111 5000000009:11111", :empty)
+    slot.expect_after("5000000010:11111", :mated, comes_up)
+    slot.expect_after("7:11110", :off, goes_down)
+    expect slot.cause() == "the signals contact broke"
+  })
+}
+
+test "the sample that showed a pull counts toward the slot's being empty" {
+  _ = with_slot(slot => {
+    slot.expect_after("0:11111", :empty)
+    slot.expect_after("10:11111", :mated, comes_up)
+    slot.expect_after("20:00000", :off, goes_down)
+    slot.expect_after("29:00000", :off)
+    slot.expect_after("30:00000", :empty)
+  })
+
+  _ = with_slot(debounce: 0ms, slot => {
+    slot.expect_after("0:11111", :mated, comes_up)
+    slot.expect_after("0:00000", :empty, goes_down)
+    slot.expect_after("0:11111", :mated, comes_up)
+  })
+}
+
+test "a card that failed isn't powered again while it's still seated" {
+  Shelf.break_job("bus up")
+  _ = with_slot(slot => {
+    slot.expect_after("0:11111", :empty)
+    slot.expect_after("10:11111", :off, "{comes_up}, supply off, limiter off")
+    expect slot.cause() == "a signals action failed: bus up"
+    slot.expect_after("20:11111 30:00001 50:00001 60:11111 5000:11111", :off)
+  })
+}
+
+test "a contact that makes out of order begins a card, which can be pulled" {
+  _ = with_slot(slot => {
+    slot.expect_after("0:00010", :empty)
+    slot.expect_after("10:00010", :mating)
+    slot.expect_after("11:00000", :off)
+    expect slot.cause() == "the power contact broke"
+  })
+}
+
+test "closing unwinds a mating card, and does nothing to an empty slot" {
+  expect with_slot(slot => slot.expect_after("0:11111", :empty)) == (:empty, none)
+  expect Shelf.take_jobs() == ""
+
+  closed = with_slot(debounce: 0ms, slot => slot.expect_after("0:11100", :mating, "limiter on"))
+  expect closed == (:off, unwound_by(:abandoned)) and Shelf.take_jobs() == "limiter off"
+}
+
+test "a slot keeps the handlers that it was opened with, for every card" {
+  runs.keeping(() => {
+    var handlers = paired_handlers()
+    var slot = Slot.open(handlers, debounce: 0ms)
+    handlers.on(:shield, () => work("lamp"))
+    slot.expect_after("0:11111", :mated, comes_up)
+    slot.expect_after("1:00000", :empty, goes_down)
+    slot.expect_after("2:11111", :mated, comes_up)
+    _ = slot.close()
+  })
+}
