@@ -49,10 +49,18 @@ pub fn Slot.poll(edit self, sample: Sample) uses tasks {
   if @hold == :off and @contacts.is_vacant() { @hold = none }
 }
 
+// Unwinds a mating or mated card, as for an eject button. In any other state, it does nothing.
+pub fn Slot.eject(edit self) uses tasks {
+  if @state() is :mating | :mated {
+    @insertion.unwind()
+    @end_card()
+  }
+}
+
 // Ends the slot. A mated card is left on, and one that's partway in is unwound.
 pub fn Slot.close(take self) -> (SlotState, Unwind?) uses tasks {
   var slot = take self
-  if slot.state() is :mating { slot.end_card() }
+  if slot.state() is :mating { slot.eject() }
   state = slot.state()
   Slot { insertion, latest_unwind, .. } = take slot
   _ = insertion.finish()  // It's mated or has nothing made, so there's nothing to undo.

@@ -144,3 +144,36 @@ test "a slot keeps the handlers that it was opened with, for every card" {
     _ = slot.close()
   })
 }
+
+test "with no debounce time, a card comes up at once, and can be ejected or closed on" {
+  closed = with_slot(debounce: 0ms, slot => {
+    slot.expect_after("0:11111", :mated, comes_up)
+    slot.eject()
+    expect slot.state() == :off and Shelf.take_jobs() == goes_down
+    expect slot.cause() == "the controller gave up on the card"
+    slot.expect_after("1:11111", :off)
+    slot.expect_after("2:00000", :empty)
+    slot.expect_after("3:11100", :mating, "limiter on")
+  })
+
+  expect closed == (:off, unwound_by(:abandoned)) and Shelf.take_jobs() == "limiter off"
+}
+
+test "ejecting unwinds a mating card, and does nothing to a slot that's empty or off" {
+  closed = with_slot(slot => {
+    slot.expect_after("0:11100", :empty)
+    slot.eject()
+    expect slot.state() == :empty and slot.latest_unwind is none
+    slot.expect_after("10:11100", :mating, "limiter on")
+    slot.eject()
+    expect slot.state() == :off and Shelf.take_jobs() == "limiter off"
+
+    slot.expect_after("20:00000", :off)
+    slot.expect_after("30:00000 40:10000", :empty)
+    slot.expect_after("50:10000", :mating)
+    slot.expect_after("60:00000", :off)
+    slot.eject()
+  })
+
+  expect closed == (:off, unwound_by(:pulled(:shield))) and Shelf.take_jobs() == ""
+}
