@@ -8,13 +8,13 @@ must only panic explicitly
 import ./contacts { Contacts, Sample }
 import ./hotplug { Cause, FailedUndo, Handlers, Insertion, Stage }
 
-pub type SlotState = empty | mating | mated | off
+pub type SlotState = empty | mating | mated | off | locked
 
 // Why a card was unwound, and which of its undos and reversals failed.
 pub data Unwind { cause: Cause, failed_undos: List<FailedUndo> }
 
 // What keeps a slot from starting anything after an unwind.
-type Hold = off
+type Hold = off | locked
 
 // It can't be copied or dropped, so it has to end with `close`.
 pub unique type Slot {
@@ -33,6 +33,7 @@ pub fn Slot.open(handlers: Handlers, debounce: Duration) -> Slot {
 pub fn Slot.state(self) -> SlotState {
   match @hold {
     some(:off) => :off
+    some(:locked) => :locked
     none if @insertion.status() is :mated => :mated
     none => if Stage.all.any(stage => @contacts.is_made(stage)) { :mating } else { :empty }
   }
@@ -57,6 +58,14 @@ pub fn Slot.eject(edit self) uses tasks {
   }
 }
 
+// Unlocks a locked slot, without running any handler. A card that's still in has to come out before
+// it's tried again. In any other state, it does nothing.
+pub fn Slot.clear(edit self) {
+  if @hold == :locked {
+    @hold = if @contacts.is_vacant() { none } else { :off }
+  }
+}
+
 // Ends the slot. A mated card is left on, and one that's partway in is unwound.
 pub fn Slot.close(take self) -> (SlotState, Unwind?) uses tasks {
   var slot = take self
@@ -69,7 +78,7 @@ pub fn Slot.close(take self) -> (SlotState, Unwind?) uses tasks {
 
 fn Slot.end_card(edit self) {
   if replace(edit @insertion, @handlers.begin()).finish() is :unwound(cause, failed_undos) {
-    @hold = :off
+    @hold = if failed_undos.is_empty() { :off } else { :locked }
     @latest_unwind = Unwind { cause, failed_undos }
   }
 }

@@ -1,6 +1,6 @@
 import runs
 import ./contacts { sample }
-import ./hotplug { FakeShelf, Shelf, twelve_volts, work, work_or_report }
+import ./hotplug { FakeShelf, Fault, Shelf, twelve_volts, work, work_or_report }
 
 with Shelf = FakeShelf.new()
 
@@ -176,4 +176,87 @@ test "ejecting unwinds a mating card, and does nothing to a slot that's empty or
   })
 
   expect closed == (:off, unwound_by(:pulled(:shield))) and Shelf.take_jobs() == ""
+}
+
+const stuck = FailedUndo { stage: :power, fault: Fault { reason: "stuck" } }
+
+// Brings a card up and pulls it, with a supply that won't switch off.
+fn Slot.lock(edit self) {
+  Shelf.break_job("supply off")
+  @expect_after("0:11111", :empty)
+  @expect_after("10:11111", :mated, comes_up)
+  @expect_after("20:00000", :locked, goes_down)
+}
+
+test "a failed undo locks the slot until it's cleared, and a seated card then has to come out" {
+  _ = with_slot(slot => {
+    slot.lock()
+    expect slot.latest_unwind == Unwind { cause: :pulled(:signals), failed_undos: [stuck] }
+    expect "{stuck}" == "a power undo failed: stuck"
+    slot.expect_after("30:00000 40:11111 50:11111", :locked)
+    slot.clear()
+    expect slot.state() == :off and Shelf.take_jobs() == ""
+    slot.expect_after("60:11111 70:00000", :off)
+    slot.expect_after("80:00000 90:11111", :empty)
+    slot.expect_after("100:11111", :mated, comes_up)
+  })
+}
+
+test "a slot that's cleared after its card has come out is empty at once" {
+  closed = with_slot(slot => {
+    slot.lock()
+    slot.expect_after("30:00000", :locked)
+    slot.clear()
+  })
+
+  expect closed == (:empty, Unwind { cause: :pulled(:signals), failed_undos: [stuck] })
+  expect Shelf.take_jobs() == ""
+}
+
+test "ejecting or closing doesn't unlock a slot" {
+  (state, _) = with_slot(slot => {
+    slot.lock()
+    slot.eject()
+    slot.expect_after("30:00000 40:11111 50:11111", :locked)
+  })
+
+  expect state == :locked and Shelf.take_jobs() == ""
+}
+
+test "a failed reversal in a stage that stopped halfway locks the slot" {
+  for job in ["power good", "supply off"] { Shelf.break_job(job) }
+  runs.keeping(() => {
+    var handlers = paired_handlers()
+    handlers.on(:power, () => work("power good"))
+    var slot = Slot.open(handlers, debounce: 0ms)
+    slot.expect_after(
+      "0:11111",
+      :locked,
+      "limiter on, read, supply on, power good, supply off, limiter off",
+    )
+
+    slot.expect_after("1:00000 2:11111", :locked)
+    _ = slot.close()
+  })
+}
+
+test "an undo that fails as the slot is closed leaves it locked" {
+  Shelf.break_job("supply off")
+  closed = with_slot(debounce: 0ms, slot => {
+    slot.expect_after("0:11110", :mating, "limiter on, read, supply on")
+  })
+
+  expect closed == (:locked, Unwind { cause: :abandoned, failed_undos: [stuck] })
+}
+
+test "clearing does nothing to a slot that isn't locked" {
+  _ = with_slot(debounce: 0ms, slot => {
+    for written in ["0:00000", "1:11100", "2:11111", "3:11110"] {
+      slot.poll(sample(written))
+      state = slot.state()
+      _ = Shelf.take_jobs()
+      slot.clear()
+      expect slot.state() == state and Shelf.take_jobs() == ""
+    }
+  })
 }
