@@ -18,14 +18,14 @@ claim never uses Handler.run_as_cleanup except [Handlers.run_undo]
 claim never uses Handlers.run_action except [Handlers.run_stage]
 claim never uses Handlers.run_undo except [Handlers.undo_stage, Handlers.reverse_actions]
 claim never uses Handlers.reverse_actions except [Handlers.run_stage]
-claim never uses Handlers.run_stage except [Insertion.feed, Insertion.unwind]
-claim never uses Handlers.undo_stage except [Insertion.feed, Insertion.unwind]
-claim never uses Handlers.read_voltage except [Insertion.feed, Insertion.unwind]
+claim never uses Handlers.run_stage except [Insertion.feed, Insertion.unwind_for]
+claim never uses Handlers.undo_stage except [Insertion.feed, Insertion.unwind_for]
+claim never uses Handlers.read_voltage except [Insertion.feed, Insertion.unwind_for]
 
 // Only `finish` ends an insertion, and nothing can get a plan ready for it without the handlers.
 claim never uses Plan.finish except [Insertion.finish]
-claim never uses Plan.complete except [Insertion.feed, Insertion.unwind]
-claim never uses Plan.mark_undone except [Insertion.feed, Insertion.unwind]
+claim never uses Plan.complete except [Insertion.feed, Insertion.unwind_for]
+claim never uses Plan.mark_undone except [Insertion.feed, Insertion.unwind_for]
 
 pub type Stage = plan.Stage
 pub type Event = plan.Event
@@ -298,7 +298,18 @@ pub fn Insertion.unwind(edit self) uses tasks {
     is_undone(old @plan, stage) == (old @plan).has_completed(stage)
   }
 
-  @plan.stop(:abandoned)
+  @unwind_for(:abandoned)
+}
+
+// The same, with a cause that only a slot can know of.
+internal fn Insertion.unwind_for(edit self, cause: Cause) uses tasks {
+  claim @status() is :unwound and Handlers.run_stage never called
+  claim @plan.cause == ((old @plan).cause else cause)
+  claim every stage: Stage {
+    is_undone(old @plan, stage) == (old @plan).has_completed(stage)
+  }
+
+  @plan.stop(cause)
   advance(@handlers, edit @plan, edit @failed_undos)
 }
 

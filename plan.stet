@@ -29,7 +29,8 @@ pub type Cause =
   | action_failed(Stage, Fault)
   | voltage_unreadable(Fault)
   | out_of_tolerance(Int)  // It holds the reading, in millivolts.
-  | abandoned              // The controller gave up on it, or its task was canceled.
+  | abandoned  // The controller gave up on it, or its task was canceled.
+  | stalled(Stage)  // It rested partway into a slot. It holds the first contact that wasn't made.
 
 Cause is Shown {
   fn text(self) -> Text {
@@ -40,6 +41,7 @@ Cause is Shown {
       :out_of_tolerance(millivolts) =>
         "the precharge voltage of {millivolts} mV is out of tolerance"
       :abandoned => "the controller gave up on the card"
+      :stalled(stage) => "the card stalled before the {stage.name} contact"
     }
   }
 }

@@ -19,15 +19,16 @@ type Hold = off | locked
 // It can't be copied or dropped, so it has to end with `close`.
 pub unique type Slot {
   handlers: Handlers,
+  stall_limit: Duration,
   contacts: Contacts,
   insertion: Insertion,  // The card's. If there's no card, it's the next one's, with nothing made.
   hold: Hold? = none,
   pub readonly latest_unwind: Unwind? = none,
 } must finish
 
-// Opens an empty slot. It keeps the handlers as they are now.
-pub fn Slot.open(handlers: Handlers, debounce: Duration) -> Slot {
-  Slot { handlers, contacts: Contacts.new(debounce), insertion: handlers.begin() }
+// Opens an empty slot. It keeps the handlers as they are now. Either time may be zero.
+pub fn Slot.open(handlers: Handlers, debounce: Duration, stall_limit: Duration) -> Slot {
+  Slot { handlers, stall_limit, contacts: Contacts.new(debounce), insertion: handlers.begin() }
 }
 
 pub fn Slot.state(self) -> SlotState {
@@ -44,6 +45,12 @@ pub fn Slot.poll(edit self, sample: Sample) uses tasks {
   @contacts = @contacts.after(sample)
   if @hold is none {
     follow_contacts(edit @insertion, @contacts)
+
+    // A card that was pulled or failed in this sample keeps that cause.
+    if @state() is :mating and @contacts.stalled_before(@stall_limit) is some(contact) {
+      @insertion.unwind_for(:stalled(contact))
+    }
+
     if @insertion.status() is :unwound { @end_card() }
   }
 

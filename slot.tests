@@ -20,9 +20,13 @@ const comes_up = "limiter on, read, supply on, bus up"
 const goes_down = "bus down, supply off, limiter off"
 
 // Runs the steps on a new slot, and then closes it.
-fn with_slot(steps: fn(edit Slot), debounce: Duration = 10ms) -> (SlotState, Unwind?) {
+fn with_slot(
+  steps: fn(edit Slot),
+  debounce: Duration = 10ms,
+  stall_limit: Duration = 1s,
+) -> (SlotState, Unwind?) {
   runs.keeping(() => {
-    var slot = Slot.open(paired_handlers(), debounce)
+    var slot = Slot.open(paired_handlers(), debounce, stall_limit)
     steps(edit slot)
     slot.close()
   })
@@ -136,7 +140,7 @@ test "closing unwinds a mating card, and does nothing to an empty slot" {
 test "a slot keeps the handlers that it was opened with, for every card" {
   runs.keeping(() => {
     var handlers = paired_handlers()
-    var slot = Slot.open(handlers, debounce: 0ms)
+    var slot = Slot.open(handlers, debounce: 0ms, stall_limit: 1s)
     handlers.on(:shield, () => work("lamp"))
     slot.expect_after("0:11111", :mated, comes_up)
     slot.expect_after("1:00000", :empty, goes_down)
@@ -228,7 +232,7 @@ test "a failed reversal in a stage that stopped halfway locks the slot" {
   runs.keeping(() => {
     var handlers = paired_handlers()
     handlers.on(:power, () => work("power good"))
-    var slot = Slot.open(handlers, debounce: 0ms)
+    var slot = Slot.open(handlers, debounce: 0ms, stall_limit: 1s)
     slot.expect_after(
       "0:11111",
       :locked,
@@ -258,5 +262,69 @@ test "clearing does nothing to a slot that isn't locked" {
       slot.clear()
       expect slot.state() == state and Shelf.take_jobs() == ""
     }
+  })
+}
+
+test "a card that rests halfway in is unwound at the stall limit" {
+  _ = with_slot(slot => {
+    slot.expect_after("0:11100", :empty)
+    slot.expect_after("10:11100", :mating, "limiter on")
+    slot.expect_after("1009:11100", :mating)
+    slot.expect_after("1010:11100", :off, "limiter off")
+    expect slot.cause() == "the card stalled before the power contact"
+    slot.expect_after("1020:11111 1030:11111", :off)
+  })
+}
+
+test "a late poll isn't a stall, and a mated card never stalls" {
+  _ = with_slot(slot => {
+    slot.expect_after("0:11100", :empty)
+    slot.expect_after("10:11100", :mating, "limiter on")
+    slot.expect_after("5000:11111", :mating)
+    slot.expect_after("5010:11111", :mated, "read, supply on, bus up")
+    slot.expect_after("6010:11111 5000000000:11111", :mated)
+  })
+}
+
+test "a contact that only chatters doesn't put off a stall" {
+  _ = with_slot(slot => {
+    slot.expect_after("0:11100", :empty)
+    slot.expect_after("10:11100", :mating, "limiter on")
+    slot.expect_after("1000:11110 1005:11100 1008:11110 1012:11110", :mating)
+    slot.expect_after("1013:11100", :off, "limiter off")
+  })
+}
+
+test "any contact that makes puts off a stall, counting from the sample at which it made" {
+  _ = with_slot(slot => {
+    slot.expect_after("0:01000", :empty)
+    slot.expect_after("10:01000 500:01001 900:01001 1899:01001", :mating)
+    slot.expect_after("1900:01001", :off)
+    expect slot.cause() == "the card stalled before the shield contact"
+  })
+}
+
+test "with no stall limit, the stages that are due run before the card stalls" {
+  _ = with_slot(stall_limit: each(0ms, -1ms), slot => {
+    slot.expect_after("0:11100", :empty)
+    slot.expect_after("10:11100", :off, "limiter on, limiter off")
+    expect slot.cause() == "the card stalled before the power contact"
+    slot.expect_after("20:00000", :off)
+    slot.expect_after("30:00000 5000:00000 5010:11111", :empty)
+    slot.expect_after("5020:11111", :mated, comes_up)
+  })
+}
+
+test "a pull or a failure is the cause, in a sample that would also be a stall" {
+  _ = with_slot(debounce: 0ms, slot => {
+    slot.expect_after("0:11100", :mating, "limiter on")
+    slot.expect_after("5000:11000", :off, "limiter off")
+    expect slot.cause() == "the precharge contact broke"
+  })
+
+  Shelf.break_job("limiter on")
+  _ = with_slot(debounce: 0ms, stall_limit: 0ms, slot => {
+    slot.expect_after("0:11100", :off, "limiter on")
+    expect slot.cause() == "a precharge action failed: limiter on"
   })
 }
