@@ -15,6 +15,7 @@ pub shared type FakeShelf {
 pub shared port Shelf = FakeShelf {
   attempt,
   break_job,
+  mend_jobs,
   add_bug,
   has_bug,
   slow_down,
@@ -32,6 +33,7 @@ fn FakeShelf.attempt(edit self, job: Str) -> Bool {
 }
 
 fn FakeShelf.break_job(edit self, job: Str) { @broken.push(job) }
+fn FakeShelf.mend_jobs(edit self) { @broken.clear() }
 fn FakeShelf.add_bug(edit self, job: Str) { @buggy.push(job) }
 fn FakeShelf.has_bug(self, job: Str) -> Bool { @buggy.has(job) }
 fn FakeShelf.slow_down(edit self, job: Str, delay: Duration) { @delays[job] = delay }
@@ -686,10 +688,24 @@ test "a deadline on one event doesn't unwind the card, or hold up the next event
 }
 
 // A handler that's added after those of `shelf_handlers`. Its jobs are named for its position.
-type Extra = action(Stage) | undo(Stage) | pair(Stage)
+pub type Extra = action(Stage) | undo(Stage) | pair(Stage)
+
+pub fn handlers_with(extras: [Extra]) -> Handlers {
+  var handlers = shelf_handlers()
+  for at, extra in extras {
+    match extra {
+      :action(stage) => handlers.on(stage, () => work("extra {at}"))
+      :undo(stage) => handlers.on_undo(stage, () => work("extra {at}"))
+      :pair(stage) =>
+        handlers.on_pair(stage, () => work("extra {at}"), () => work("undo extra {at}"))
+    }
+  }
+
+  handlers
+}
 
 // A slow, plain version of the rules, which keeps a stack of the undos to run.
-type Model {
+pub data Model {
   extras: List<Extra>,
   broken: List<Text>,
   buggy: List<Text>,
@@ -723,7 +739,7 @@ fn Model.registered(self, stage: Stage) -> List<(Text?, Text?)> {
   jobs
 }
 
-fn Model.unwind(edit self, cause: Cause) {
+pub fn Model.unwind(edit self, cause: Cause) {
   if @cause is none { @cause = cause }
   while @stack.pop() is some((stage, job)) {
     if @attempt(job) is some(fault) { @failed_undos.push(FailedUndo { stage, fault }) }
@@ -757,7 +773,7 @@ fn Model.run(edit self, stage: Stage) -> Cause? {
   none
 }
 
-fn Model.feed(edit self, event: Event) {
+pub fn Model.feed(edit self, event: Event) {
   match event {
     :made(stage) => _ = @made.add(stage)
     :broke(stage) => if @made.has(stage) { @unwind(:pulled(stage)) }
@@ -770,7 +786,7 @@ fn Model.feed(edit self, event: Event) {
   }
 }
 
-fn Model.status(self) -> Status {
+pub fn Model.status(self) -> Status {
   if @cause is not none { :unwound } else if @completed.size == 5 { :mated } else { :mating }
 }
 
@@ -797,17 +813,8 @@ fn compare_with_model(
   sim.allow_panics(buggy.size)
   Shelf.set_voltage(millivolts)
   runs.keeping(() => {
-    var handlers = shelf_handlers()
-    for at, extra in extras {
-      match extra {
-        :action(stage) => handlers.on(stage, () => work("extra {at}"))
-        :undo(stage) => handlers.on_undo(stage, () => work("extra {at}"))
-        :pair(stage) =>
-          handlers.on_pair(stage, () => work("extra {at}"), () => work("undo extra {at}"))
-      }
-    }
-
-    var insertion = handlers.begin(), model = Model { extras, broken, buggy, millivolts, hanging }
+    var insertion = handlers_with(extras).begin()
+    var model = Model { extras, broken, buggy, millivolts, hanging }
     for at, event in events {
       if hanging == "event {at}" {
         _ = tasks.sleep(1h)
