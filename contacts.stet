@@ -16,35 +16,132 @@ pub type Contacts {
   // These hold the time of the first sample in the current run of such readings.
   closed_since: [Duration?; 5] = [none; 5],
   all_open_since: Duration? = none,
+
+  // Every sample, with the time that it counted as. Only claims read it, and it's never stored.
+  pub readonly samples: ProofOnly<List<Sample>> = proof_only([]),
+}
+  claim every sample in @samples { sample.time <= @now }
+  claim every stage: Stage {
+    starts_run(@closed_since[Int(stage)], @samples, :closed(stage))
+  }
+  claim starts_run(@all_open_since, @samples, :all_open)
+
+pub fn Contacts.new(debounce: Duration) -> Contacts {
+  claim result.debounce == debounce and result.samples.is_empty()
+  claim every time: Duration { result.now <= time }
+
+  Contacts { debounce }
 }
 
-pub fn Contacts.new(debounce: Duration) -> Contacts { Contacts { debounce } }
-
 pub fn Contacts.after(self, sample: Sample) -> Contacts {
-  now = max(@now, sample.time)
-  var next = Contacts { debounce: @debounce, now, last_made_at: @last_made_at }
-  for at, is_closed in sample.closed {
-    if is_closed { next.closed_since[at] = @closed_since[at] else now }
+  // An earlier time counts as the latest so far.
+  claim result.now == if sample.time < @now { @now } else { sample.time }
+  claim result.samples == @samples + [Sample { ..sample, time: result.now }]
+  claim result.debounce == @debounce
+
+  // A made contact stays made for just as long as it reads closed, and no open one is made.
+  claim every stage: Stage {
+    if @is_made(stage) or result.is_made(stage) {
+      result.is_made(stage) == sample.closed[Int(stage)]
+    }
   }
 
-  if not sample.closed.has(true) { next.all_open_since = @all_open_since else now }
+  claim result.last_made_at
+    == if any stage: Stage { result.is_made(stage) and not @is_made(stage) } {
+      result.now
+    } else {
+      @last_made_at
+    }
+
+  now = max(@now, sample.time)
+  var closed_since: [Duration?; 5] = [none; 5]
+  for at, is_closed in sample.closed {
+    if is_closed { closed_since[at] = @closed_since[at] else now }
+  }
+
+  var next = Contacts {
+    ..self,
+    now,
+    closed_since,
+    all_open_since: if sample.closed.has(true) { none } else { @all_open_since else now },
+    samples: proof_only(@samples + [Sample { ..sample, time: now }]),
+  }
+
   if Stage.all.any(stage => next.is_made(stage) and not @is_made(stage)) { next.last_made_at = now }
   next
 }
 
 // Whether the contact has read closed for the debounce time, and still does.
-pub fn Contacts.is_made(self, stage: Stage) -> Bool { @has_settled(@closed_since[Int(stage)]) }
+pub fn Contacts.is_made(self, stage: Stage) -> Bool {
+  claim result == @has_held(:closed(stage))
+
+  @has_settled(@closed_since[Int(stage)])
+}
+
+pub fn Contacts.is_any_made(self) -> Bool {
+  claim result == any stage: Stage { @is_made(stage) }
+
+  Stage.all.any(stage => @is_made(stage))
+}
 
 // Whether all five have read open for the debounce time, and still do.
-pub fn Contacts.is_vacant(self) -> Bool { @has_settled(@all_open_since) }
+pub fn Contacts.is_vacant(self) -> Bool {
+  claim result == @has_held(:all_open)
 
-// Returns the contact that a mating card has stalled before, if it has. One that reads closed is
-// only waiting out its debounce time, however late the sample was.
+  @has_settled(@all_open_since)
+}
+
+// Returns the contact that a card has stalled before, if it has. One that reads closed is only
+// waiting out its debounce time, however late the sample was.
 pub fn Contacts.stalled_before(self, stall_limit: Duration) -> Stage? {
+  claim every stage: Stage {
+    (result == stage)
+      == (@is_any_made()
+        and @now - @last_made_at >= stall_limit
+        and @samples.last() is some(latest)
+        and not latest.closed[Int(stage)]
+        and every earlier: Stage {
+          if Int(earlier) < Int(stage) { @is_made(earlier) }
+        })
+  }
+
+  if not @is_any_made() { return none }
   next = try Stage.all.first_where(stage => not @is_made(stage))
   if @now - @last_made_at >= stall_limit and @closed_since[Int(next)] is none { next } else { none }
 }
 
 fn Contacts.has_settled(self, since: Duration?) -> Bool {
   since is some(start) and @now - start >= @debounce
+}
+
+// The claims above are written in terms of these definitions.
+
+spec type Reading = closed(Stage) | all_open
+
+spec fn Sample.shows(self, reading: Reading) -> Bool {
+  match reading {
+    :closed(stage) => @closed[Int(stage)]
+    :all_open => every stage: Stage { not @closed[Int(stage)] }
+  }
+}
+
+spec fn holds_from(samples: [Sample], first: Int, reading: Reading) -> Bool {
+  every at, sample in samples { at < first or sample.shows(reading) }
+}
+
+// The reading has held in every sample since one that's at least the debounce time old.
+spec fn Contacts.has_held(self, reading: Reading) -> Bool {
+  any first, sample in @samples {
+    @now - sample.time >= @debounce and holds_from(@samples, first, reading)
+  }
+}
+
+// It's the time of the oldest sample since which the reading has held, or none if there isn't one.
+spec fn starts_run(since: Duration?, samples: [Sample], reading: Reading) -> Bool {
+  (every first, sample in samples {
+    if holds_from(samples, first, reading) { since is some(start) and start <= sample.time }
+  })
+    and if since is some(start) {
+      any first, sample in samples { sample.time == start and holds_from(samples, first, reading) }
+    }
 }

@@ -36,7 +36,7 @@ pub fn Slot.state(self) -> SlotState {
     some(:off) => :off
     some(:locked) => :locked
     none if @insertion.status() is :mated => :mated
-    none => if Stage.all.any(stage => @contacts.is_made(stage)) { :mating } else { :empty }
+    none => if @contacts.is_any_made() { :mating } else { :empty }
   }
 }
 
@@ -47,7 +47,7 @@ pub fn Slot.poll(edit self, sample: Sample) uses tasks {
     follow_contacts(edit @insertion, @contacts)
 
     // A card that was pulled or failed in this sample keeps that cause.
-    if @state() is :mating and @contacts.stalled_before(@stall_limit) is some(contact) {
+    if @contacts.stalled_before(@stall_limit) is some(contact) {
       @insertion.unwind_for(:stalled(contact))
     }
 
