@@ -128,7 +128,10 @@ fn Handlers.run_stage(self, stage: Stage, edit failed_undos: List<FailedUndo>)
     of == stage and is_next_reversal(self, stage, at) and leaves_other_stages(stage)
   }
 
-  claim if succeeds { Handlers.run_undo never called }
+  claim if succeeds {
+    Handlers.run_undo never called and failed_undos == old failed_undos
+  }
+
   claim if fails { pairs_are_reversed(self, stage) }
   claim reports_failed_undos(old failed_undos, failed_undos)
 
@@ -224,6 +227,7 @@ pub unique type Insertion {
   failed_undos: List<FailedUndo> = [],
 } must finish
   claim @plan.next_step() == :wait  // No step is left over between calls.
+  claim @plan.is_stopped() or @failed_undos.is_empty()
 
   // No method, even one that proved.stet doesn't call, loses track of what there is to undo.
   claim every method { tracks_stages(old @plan, @plan) }
@@ -335,6 +339,7 @@ fn advance(handlers: Handlers, edit plan: Plan, edit failed_undos: List<FailedUn
   claim matches_calls(start, plan) and plan.next_step() == :wait
   claim stages_match_actions(handlers) and stages_match_undos(handlers)
   claim reports_failed_undos(old failed_undos, failed_undos) and has_true_cause(start, plan)
+  claim plan.is_stopped() or failed_undos == old failed_undos
 
   loop {
     invariant matches_calls(start, plan)

@@ -67,6 +67,9 @@ pub unique type Plan {
   claim @is_stopped() or @undone == 0
   claim if @accepted_millivolts is some(millivolts) { @tolerance.allows(millivolts) }
   claim if @completed > Int(Stage.power) { @accepted_millivolts is not none }
+  claim every stage: Stage {
+    @is_stopped() or @is_made(stage) or not @has_completed(stage)
+  }
 
 pub fn Plan.new(tolerance: Tolerance) -> Plan { Plan { tolerance } }
 

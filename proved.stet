@@ -5,7 +5,7 @@ import ./hotplug {
   is_next_reversal, is_next_undo, pairs_are_reversed, reports_failed_undos,
 }
 
-pub type Command = feed(Event) | unwind
+pub type Command = feed(Event) | unwind | stall(Stage)
 
 pub fn whole_insertion(handlers: Handlers, commands: [Command]) -> Outcome {
   // No stage starts until every earlier one has succeeded.
@@ -146,6 +146,7 @@ pub fn whole_insertion(handlers: Handlers, commands: [Command]) -> Outcome {
     match command {
       :feed(event) => insertion.feed(event)
       :unwind => insertion.unwind()
+      :stall(contact) => insertion.unwind_for(:stalled(contact))
     }
   }
 
