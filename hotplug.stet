@@ -113,7 +113,9 @@ pub fn Handlers.on_pair(edit self, stage: Stage, take action: Action, take rever
 fn Handlers.run_stage(self, stage: Stage, edit failed_undos: List<FailedUndo>)
     fails Fault | Canceled {
   // Its actions start in order, once each, and none starts after one has failed.
-  claim before Handlers.run_action(_, of, at) { of == stage and is_next_action(stage, at) }
+  claim before Handlers.run_action(_, of, at) {
+    of == stage and is_next_action(stage, at) and Handlers.run_undo never called
+  }
 
   // It succeeds only if they all did, and otherwise fails just as the one that didn't.
   claim fails == Handlers.run_action failed
@@ -341,9 +343,20 @@ fn advance(handlers: Handlers, edit plan: Plan, edit failed_undos: List<FailedUn
   claim reports_failed_undos(old failed_undos, failed_undos) and has_true_cause(start, plan)
   claim plan.is_stopped() or failed_undos == old failed_undos
 
+  // A slot locks if this list isn't empty.
+  claim if (old failed_undos).is_empty() {
+    failed_undos.is_empty() == Handlers.run_undo never failed
+  } by {
+    prove failed_undos.is_empty() or failed_undos.has(failed_undos[0])
+    prove every Handlers.run_undo(_, stage, _) failed fault {
+      failed_undos.has(FailedUndo { stage, fault })
+    }
+  }
+
   loop {
     invariant matches_calls(start, plan)
     invariant stages_match_actions(handlers) and stages_match_undos(handlers)
+    invariant plan.is_stopped() or Handlers.run_undo never called
     decreases plan.steps_left()
 
     match plan.next_step() {

@@ -25,6 +25,19 @@ pub unique type Slot {
   hold: Hold? = none,
   pub readonly latest_unwind: Unwind? = none,
 } must finish
+  claim @insertion.began_with(@handlers) and @insertion.status() is not :unwound
+  claim every stage: Stage {
+    @insertion.is_made(stage) == (@hold is none and @contacts.is_made(stage))
+  }
+
+  // Any failed undo locks it, and only `clear` unlocks it. No other method starts an action first.
+  claim every method except [clear] {
+    if (old self).state() is :locked {
+      @state() is :locked and Handlers.run_action never called
+    } else {
+      (@state() is :locked) == Handlers.run_undo failed
+    }
+  }
 
 // Opens an empty slot. It keeps the handlers as they are now. Either time may be zero.
 pub fn Slot.open(handlers: Handlers, debounce: Duration, stall_limit: Duration) -> Slot {
@@ -42,6 +55,21 @@ pub fn Slot.state(self) -> SlotState {
 
 // Takes the next sample, and runs all the actions or undos that it calls for.
 pub fn Slot.poll(edit self, sample: Sample) uses tasks {
+  spec start = old self
+  spec contacts = start.contacts.after(sample)
+
+  // No action starts while the slot is off or locked, or once an undo has failed.
+  claim before Handlers.run_action(_, _, _) {
+    start.state() is not (:off | :locked) and Handlers.run_undo never failed
+  }
+
+  // A stage only starts if its contact, and every earlier one, is made as of this sample.
+  claim before Handlers.run_action(_, stage, _) {
+    every earlier: Stage {
+      if Int(earlier) <= Int(stage) { contacts.is_made(earlier) and sample.closed[Int(earlier)] }
+    }
+  }
+
   @contacts = @contacts.after(sample)
   if @hold is none {
     follow_contacts(edit @insertion, @contacts)
@@ -51,7 +79,9 @@ pub fn Slot.poll(edit self, sample: Sample) uses tasks {
       @insertion.unwind_for(:stalled(contact))
     }
 
-    if @insertion.status() is :unwound { @end_card() }
+    if @insertion.status() is :unwound {
+      end_card(@handlers, edit @insertion, edit @hold, edit @latest_unwind)
+    }
   }
 
   if @hold == :off and @contacts.is_vacant() { @hold = none }
@@ -61,7 +91,7 @@ pub fn Slot.poll(edit self, sample: Sample) uses tasks {
 pub fn Slot.eject(edit self) uses tasks {
   if @state() is :mating | :mated {
     @insertion.unwind()
-    @end_card()
+    end_card(@handlers, edit @insertion, edit @hold, edit @latest_unwind)
   }
 }
 
@@ -83,22 +113,55 @@ pub fn Slot.close(take self) -> (SlotState, Unwind?) uses tasks {
   (state, latest_unwind)
 }
 
-fn Slot.end_card(edit self) {
-  if replace(edit @insertion, @handlers.begin()).finish() is :unwound(cause, failed_undos) {
-    @hold = if failed_undos.is_empty() { :off } else { :locked }
-    @latest_unwind = Unwind { cause, failed_undos }
+fn end_card(
+  handlers: Handlers,
+  edit insertion: Insertion,
+  edit hold: Hold?,
+  edit latest_unwind: Unwind?,
+) {
+  if replace(edit insertion, handlers.begin()).finish() is :unwound(cause, failed_undos) {
+    hold = if failed_undos.is_empty() { :off } else { :locked }
+    latest_unwind = Unwind { cause, failed_undos }
   }
 }
 
 // Tells the insertion the state of every contact. It ignores those that haven't changed.
 fn follow_contacts(edit insertion: Insertion, contacts: Contacts) {
+  proved require insertion.status() is not :unwound
+
+  spec start = old insertion
+
+  claim before Handlers.run_action(_, _, _) { Handlers.run_undo never called }
+  claim before Handlers.run_action(_, stage, _) {
+    every earlier: Stage {
+      if Int(earlier) <= Int(stage) { contacts.is_made(earlier) }
+    }
+  }
+
+  claim insertion.follows(start)
+  claim every stage: Stage { insertion.is_made(stage) == contacts.is_made(stage) }
+
   // Pulls go first, so that no stage starts on a contact that has just broken. The first one that's
   // fed is the cause, which has to be the one nearest to signals.
-  for stage in reverse Stage.all {
+  for at, stage in reverse Stage.all {
+    invariant insertion.follows(start) and Handlers.run_action never called
+    invariant every other: Stage {
+      insertion.is_made(other)
+        == (start.is_made(other) and (Int(other) < at or contacts.is_made(other)))
+    }
+
     if not contacts.is_made(stage) { insertion.feed(:broke(stage)) }
   }
 
-  for stage in Stage.all {
+  for at, stage in Stage.all {
+    invariant insertion.follows(start)
+    invariant every other: Stage {
+      insertion.is_made(other)
+        == (contacts.is_made(other) and (Int(other) < at or start.is_made(other)))
+    }
+
+    prove Int(stage) == at
+    prove insertion.status() is :unwound or Handlers.run_undo never called
     if contacts.is_made(stage) { insertion.feed(:made(stage)) }
   }
 }
