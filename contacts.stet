@@ -91,6 +91,19 @@ pub fn Contacts.is_vacant(self) -> Bool {
   @has_settled(@all_open_since)
 }
 
+// Returns the made contact that reads open in the next sample, if there is one. Of several, it's
+// the one nearest to signals, which broke first.
+pub fn Contacts.pulled_by(self, sample: Sample) -> Stage? {
+  claim if result is some(named) { @is_made(named) and not sample.closed[Int(named)] }
+  claim every stage: Stage {
+    if @is_made(stage) and not sample.closed[Int(stage)] {
+      result is some(named) and Int(named) >= Int(stage)
+    }
+  }
+
+  Stage.all.last_where(stage => @is_made(stage) and not sample.closed[Int(stage)])
+}
+
 // Returns the contact that a card has stalled before, if it has. One that reads closed is only
 // waiting out its debounce time, however late the sample was.
 pub fn Contacts.stalled_before(self, stall_limit: Duration) -> Stage? {

@@ -270,6 +270,7 @@ pub fn Insertion.feed(edit self, event: Event) uses tasks {
   // A pull or a failure unwinds the card before this returns, and nothing else does.
   claim (@status() is :unwound) == (is_pull or has_trouble(start))
   claim if is_pull or start.is_stopped() { Handlers.run_stage never called }
+  claim before Handlers.run_action(_, _, _) { not is_pull }
   claim if @status() is :unwound {
     every stage: Stage { is_undone(start, stage) == has_completed(start, stage) }
   }
@@ -310,6 +311,7 @@ pub fn Insertion.unwind(edit self) uses tasks {
 // The same, with a cause that only a slot can know of.
 internal fn Insertion.unwind_for(edit self, cause: Cause) uses tasks {
   claim @status() is :unwound and Handlers.run_stage never called
+  claim before Handlers.run_action(_, _, _) { false }
   claim @plan.cause == ((old @plan).cause else cause)
   claim every stage: Stage {
     is_undone(old @plan, stage) == (old @plan).has_completed(stage)

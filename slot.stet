@@ -6,7 +6,7 @@ pub module
 must only panic explicitly
 
 import ./contacts { Contacts, Sample }
-import ./hotplug { Cause, FailedUndo, Handlers, Insertion, Stage }
+import ./hotplug { Cause, FailedUndo, Handlers, Insertion, Stage, reports_failed_undos }
 
 pub type SlotState = empty | mating | mated | off | locked
 
@@ -70,13 +70,61 @@ pub fn Slot.poll(edit self, sample: Sample) uses tasks {
     }
   }
 
-  @contacts = @contacts.after(sample)
-  if @hold is none {
-    follow_contacts(edit @insertion, @contacts)
+  // A pull unwinds the card before anything else, and names the contact nearest to signals.
+  claim every stage: Stage {
+    if start.is_pulled_at(stage, sample) {
+      @state() is not (:mating | :mated)
+        and Handlers.run_stage never called
+        and undid_completed(start.insertion)
+        and @latest_unwind is some(unwind)
+        and unwind.cause is :pulled(named)
+        and start.is_pulled_at(named, sample)
+        and Int(named) >= Int(stage)
+    }
+  }
 
-    // A card that was pulled or failed in this sample keeps that cause.
-    if @contacts.stalled_before(@stall_limit) is some(contact) {
-      @insertion.unwind_for(:stalled(contact))
+  // A card is unwound by a pull, a failure, a bad voltage, a cancel or a stall, and nothing else.
+  claim if start.must_unwind(sample) {
+    undid_completed(start.insertion)
+      and @latest_unwind is some(unwind)
+      and reports_failed_undos([], unwind.failed_undos)
+      and (start.has_gone_wrong(sample)
+        or (unwind.cause is :stalled(named)
+          and contacts.stalled_before(start.stall_limit) == named))
+  } else {
+    @latest_unwind == start.latest_unwind and Handlers.run_undo never called
+  }
+
+  // After an unwind, the slot is off until it's vacant. Otherwise it follows the contacts.
+  claim @state() is :locked
+    or @state()
+      == if start.must_unwind(sample) or start.state() is :off {
+        if contacts.is_vacant() { SlotState.empty } else { :off }
+      } else if every stage: Stage { contacts.is_made(stage) } {
+        :mated
+      } else if contacts.is_any_made() {
+        :mating
+      } else {
+        :empty
+      }
+
+  claim identical(@contacts, contacts)
+
+  pulled = @contacts.pulled_by(sample)
+  @contacts = @contacts.after(sample)
+  prove every stage: Stage { @contacts.is_made(stage) == contacts.is_made(stage) }
+  prove every stage: Stage { sample.closed[Int(stage)] or not contacts.is_made(stage) }
+  if @hold is none {
+    if pulled is some(contact) {
+      prove @insertion.is_made(contact)
+      @insertion.feed(:broke(contact))
+    } else {
+      feed_made(edit @insertion, @contacts)
+
+      // A card that has just failed keeps that cause.
+      if @contacts.stalled_before(@stall_limit) is some(contact) {
+        @insertion.unwind_for(:stalled(contact))
+      }
     }
 
     if @insertion.status() is :unwound {
@@ -125,9 +173,10 @@ fn end_card(
   }
 }
 
-// Tells the insertion the state of every contact. It ignores those that haven't changed.
-fn follow_contacts(edit insertion: Insertion, contacts: Contacts) {
+// Tells the insertion of each contact that's made, which runs the stages that are due.
+fn feed_made(edit insertion: Insertion, contacts: Contacts) {
   proved require insertion.status() is not :unwound
+  proved require every stage: Stage { contacts.is_made(stage) or not insertion.is_made(stage) }
 
   spec start = old insertion
 
@@ -141,18 +190,6 @@ fn follow_contacts(edit insertion: Insertion, contacts: Contacts) {
   claim insertion.follows(start)
   claim every stage: Stage { insertion.is_made(stage) == contacts.is_made(stage) }
 
-  // Pulls go first, so that no stage starts on a contact that has just broken. The first one that's
-  // fed is the cause, which has to be the one nearest to signals.
-  for at, stage in reverse Stage.all {
-    invariant insertion.follows(start) and Handlers.run_action never called
-    invariant every other: Stage {
-      insertion.is_made(other)
-        == (start.is_made(other) and (Int(other) < at or contacts.is_made(other)))
-    }
-
-    if not contacts.is_made(stage) { insertion.feed(:broke(stage)) }
-  }
-
   for at, stage in Stage.all {
     invariant insertion.follows(start)
     invariant every other: Stage {
@@ -163,5 +200,30 @@ fn follow_contacts(edit insertion: Insertion, contacts: Contacts) {
     prove Int(stage) == at
     prove insertion.status() is :unwound or Handlers.run_undo never called
     if contacts.is_made(stage) { insertion.feed(:made(stage)) }
+  }
+}
+
+// The claims above are written in terms of these definitions.
+
+// There's a card, and this contact of it had made and now reads open.
+spec fn Slot.is_pulled_at(self, stage: Stage, sample: Sample) -> Bool {
+  @state() is :mating | :mated and @contacts.is_made(stage) and not sample.closed[Int(stage)]
+}
+
+spec fn Slot.has_gone_wrong(self, sample: Sample) -> Bool {
+  @insertion.has_had_trouble() or any stage: Stage { @is_pulled_at(stage, sample) }
+}
+
+spec fn Slot.must_unwind(self, sample: Sample) -> Bool {
+  @state() is not (:off | :locked)
+    and (@has_gone_wrong(sample)
+      or @contacts.after(sample).stalled_before(@stall_limit) is not none)
+}
+
+// Just the stages that had completed, or have since, have been undone.
+spec fn undid_completed(start: Insertion) -> Bool {
+  every stage: Stage {
+    (Handlers.undo_stage(stage: stage) called)
+      == (start.has_completed(stage) or Handlers.run_stage(stage: stage) returned _)
   }
 }

@@ -244,17 +244,20 @@ spec fn has_true_cause(start: Plan, plan: Plan) -> Bool {
 
 internal spec fn Insertion.is_made(self, stage: Stage) -> Bool { @plan.is_made(stage) }
 internal spec fn Insertion.has_completed(self, stage: Stage) -> Bool { @plan.has_completed(stage) }
-internal spec fn Insertion.cause(self) -> Cause? { @plan.cause }
 
 internal spec fn Insertion.began_with(self, handlers: Handlers) -> Bool {
   identical(@handlers, handlers)
 }
 
-// It records the stages and the failed undos of the calls since `start`, which wasn't unwound.
+// It records the calls since `start`, which wasn't unwound, and only they have unwound it.
 internal spec fn Insertion.follows(self, start: Insertion) -> Bool {
   identical(@handlers, start.handlers)
     and tracks_stages(start.plan, @plan)
     and reports_failed_undos([], @failed_undos)
     and @failed_undos.is_empty() == Handlers.run_undo never failed
-    and (@plan.is_stopped() or (Handlers.run_undo never called and not has_trouble(start.plan)))
+    and (@plan.is_stopped() or Handlers.run_undo never called)
+    and @plan.is_stopped() == has_trouble(start.plan)
 }
+
+// An action or the voltage has gone wrong since it was like this, or a cancel has held one back.
+internal spec fn Insertion.has_had_trouble(self) -> Bool { has_trouble(@plan) }
