@@ -30,6 +30,11 @@ pub unique type Slot {
     @insertion.is_made(stage) == (@hold is none and @contacts.is_made(stage))
   }
 
+  claim every method {
+    identical(@handlers, old @handlers) and @stall_limit == old @stall_limit
+  }
+  claim every method except [poll] { identical(@contacts, old @contacts) }
+
   // Any failed undo locks it, and only `clear` unlocks it. No other method starts an action first.
   claim every method except [clear] {
     if (old self).state() is :locked {
@@ -41,6 +46,10 @@ pub unique type Slot {
 
 // Opens an empty slot. It keeps the handlers as they are now. Either time may be zero.
 pub fn Slot.open(handlers: Handlers, debounce: Duration, stall_limit: Duration) -> Slot {
+  claim result.state() is :empty and result.latest_unwind is none
+  claim identical(result.handlers, handlers) and result.stall_limit == stall_limit
+  claim result.contacts.debounce == debounce and result.contacts.samples.is_empty()
+
   Slot { handlers, stall_limit, contacts: Contacts.new(debounce), insertion: handlers.begin() }
 }
 
@@ -137,6 +146,15 @@ pub fn Slot.poll(edit self, sample: Sample) uses tasks {
 
 // Unwinds a mating or mated card, as for an eject button. In any other state, it does nothing.
 pub fn Slot.eject(edit self) uses tasks {
+  spec start = old self
+
+  claim before Handlers.run_action(_, _, _) { false }
+  claim if start.state() is :mating | :mated {
+    @state() is :off | :locked and has_given_up(start.insertion, @latest_unwind)
+  } else {
+    identical(self, start) and Handlers.run_undo never called
+  }
+
   if @state() is :mating | :mated {
     @insertion.unwind()
     end_card(@handlers, edit @insertion, edit @hold, edit @latest_unwind)
@@ -146,6 +164,14 @@ pub fn Slot.eject(edit self) uses tasks {
 // Unlocks a locked slot, without running any handler. A card that's still in has to come out before
 // it's tried again. In any other state, it does nothing.
 pub fn Slot.clear(edit self) {
+  claim never uses tasks  // So it can't run a handler.
+  claim identical(self, Slot { ..old self, hold: @hold })
+  claim if (old self).state() is :locked {
+    @state() == if @contacts.is_vacant() { SlotState.empty } else { :off }
+  } else {
+    @hold == old @hold
+  }
+
   if @hold == :locked {
     @hold = if @contacts.is_vacant() { none } else { :off }
   }
@@ -153,6 +179,17 @@ pub fn Slot.clear(edit self) {
 
 // Ends the slot. A mated card is left on, and one that's partway in is unwound.
 pub fn Slot.close(take self) -> (SlotState, Unwind?) uses tasks {
+  spec start = old self
+
+  claim before Handlers.run_action(_, _, _) { false }
+  claim if start.state() is :mating {
+    result.0 is :off | :locked
+      and (result.0 is :locked) == Handlers.run_undo failed
+      and has_given_up(start.insertion, result.1)
+  } else {
+    result.0 == start.state() and result.1 == start.latest_unwind and Handlers.run_undo never called
+  }
+
   var slot = take self
   if slot.state() is :mating { slot.eject() }
   state = slot.state()
@@ -226,4 +263,12 @@ spec fn undid_completed(start: Insertion) -> Bool {
     (Handlers.undo_stage(stage: stage) called)
       == (start.has_completed(stage) or Handlers.run_stage(stage: stage) returned _)
   }
+}
+
+// The card has been unwound, and the report says that the controller gave up, and what failed.
+spec fn has_given_up(start: Insertion, report: Unwind?) -> Bool {
+  undid_completed(start)
+    and report is some(unwind)
+    and unwind.cause is :abandoned
+    and reports_failed_undos([], unwind.failed_undos)
 }
