@@ -73,10 +73,13 @@ pub fn Slot.poll(edit self, sample: Sample) uses tasks {
   }
 
   // A stage only starts if its contact, and every earlier one, is made as of this sample.
+  claim before Handlers.run_stage(_, stage) { is_made_up_to(stage, contacts) }
+  claim before Handlers.run_action(_, stage, _) { is_made_up_to(stage, contacts) }
+  claim before Handlers.read_voltage(_) { start.hold is none and is_made_up_to(:power, contacts) }
+
+  // The same from the raw readings alone: nothing is switched on across an open contact.
   claim before Handlers.run_action(_, stage, _) {
-    every earlier: Stage {
-      if Int(earlier) <= Int(stage) { contacts.is_made(earlier) and sample.closed[Int(earlier)] }
-    }
+    every earlier: Stage { Int(earlier) > Int(stage) or sample.closed[Int(earlier)] }
   }
 
   // A pull unwinds the card before anything else, and names the contact nearest to signals.
@@ -218,12 +221,9 @@ fn feed_made(edit insertion: Insertion, contacts: Contacts) {
   spec start = old insertion
 
   claim before Handlers.run_action(_, _, _) { Handlers.run_undo never called }
-  claim before Handlers.run_action(_, stage, _) {
-    every earlier: Stage {
-      if Int(earlier) <= Int(stage) { contacts.is_made(earlier) }
-    }
-  }
-
+  claim before Handlers.run_stage(_, stage) { is_made_up_to(stage, contacts) }
+  claim before Handlers.run_action(_, stage, _) { is_made_up_to(stage, contacts) }
+  claim before Handlers.read_voltage(_) { is_made_up_to(:power, contacts) }
   claim insertion.follows(start)
   claim every stage: Stage { insertion.is_made(stage) == contacts.is_made(stage) }
 
@@ -241,6 +241,12 @@ fn feed_made(edit insertion: Insertion, contacts: Contacts) {
 }
 
 // The claims above are written in terms of these definitions.
+
+spec fn is_made_up_to(stage: Stage, contacts: Contacts) -> Bool {
+  every earlier: Stage {
+    if Int(earlier) <= Int(stage) { contacts.is_made(earlier) }
+  }
+}
 
 // There's a card, and this contact of it had made and now reads open.
 spec fn Slot.is_pulled_at(self, stage: Stage, sample: Sample) -> Bool {
