@@ -1,4 +1,5 @@
 import arrays
+import random
 import runs
 import tasks
 import ./contacts { sample }
@@ -330,6 +331,29 @@ test "a pull or a failure is the cause, in a sample that would also be a stall" 
   _ = with_slot(debounce: 0ms, stall_limit: 0ms, slot => {
     slot.expect_after("0:11100", :off, "limiter on")
     expect slot.cause() == "a precharge action failed: limiter on"
+  })
+}
+
+test "a thousand good cards, with up to 5 ms of bounce, each come up and go down once" {
+  var rng = random.new(1), time = 0ms
+  _ = with_slot(slot => {
+    for _ in 0..1_000 {
+      // Each contact changes 3 ms after the one before it, and reads at random for the next 5.
+      for is_going_in in [true, false] {
+        for ms in 0..30 {
+          closed = arrays.map([0, 1, 2, 3, 4], at => {
+            age = ms - 3 * if is_going_in { at } else { 4 - at }
+            if 0 <= age < 5 { rng.below(2) == 0 } else { (age >= 5) == is_going_in }
+          })
+
+          time += 1ms
+          slot.poll(Sample { time, closed })
+        }
+
+        expect (slot.state(), Shelf.take_jobs())
+          == if is_going_in { (SlotState.mated, "{comes_up}") } else { (:empty, "{goes_down}") }
+      }
+    }
   })
 }
 

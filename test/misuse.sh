@@ -1,5 +1,5 @@
 #!/bin/sh
-# An importer can't drop an insertion or copy it, so each one is finished exactly once.
+# An importer can't drop an insertion or a slot, or copy one, so each is ended exactly once.
 set -eu
 
 mkdir -p tmp
@@ -36,3 +36,8 @@ refuse() {
 check '_ = insertion.finish()'
 refuse not-finished '_ = insertion.status()'
 refuse use-after-move '_ = insertion.finish()' '_ = insertion.finish()'
+
+open='slot = hotplug.Slot.open(Handlers.new(tolerance, () => 12_000), 10ms, 1s)'
+check '_ = insertion.finish()' "$open" '_ = slot.close()'
+refuse not-finished '_ = insertion.finish()' "$open" '_ = slot.state()'
+refuse use-after-move '_ = insertion.finish()' "$open" '_ = slot.close()' '_ = slot.close()'
