@@ -1,8 +1,15 @@
-// A controller for one slot of a storage shelf, on pretend hardware. It's given four cards in turn.
-import hotplug { Event, Fault, Handlers, Outcome, Stage, Tolerance }
+// A controller for one slot of a storage shelf, on pretend hardware. It polls a slot as cards come
+// and go, and then drives four insertions by hand.
+import arrays
+import hotplug { Event, Fault, Handlers, Outcome, Sample, Slot, Stage, Tolerance }
 import runs
 
-data Card { title: Text, events: List<Event>, millivolts: Int = 11_900, is_shorted: Bool = false }
+data Card {
+  title: Text,
+  events: List<Event> = [],
+  millivolts: Int = 11_900,
+  is_shorted: Bool = false,
+}
 
 fn say(line: Str) { Console.print("  {line}") }
 
@@ -22,8 +29,49 @@ fn slot_handlers(card: Card) -> Handlers {
   handlers
 }
 
-fn insert(card: Card) -> Outcome {
+// The time of each poll in ms, and a digit for each contact, shield first, with 1 for closed.
+const readings: List<(Int, Text)> = [
+  // A card bounces on its way in, and is later pulled.
+  (0, "11100"),
+  (2, "11000"),
+  (3, "11111"),
+  (13, "11111"),
+  (500, "11100"),
+  (510, "00000"),
+  (520, "00000"),
+
+  // The next one is left halfway in.
+  (900, "11100"),
+  (910, "11100"),
+  (1910, "11100"),
+]
+
+fn watch_slot(card: Card) {
   // The handlers can only be run inside a scope such as this one.
+  runs.keeping(() => {
+    var slot = Slot.open(slot_handlers(card), debounce: 10ms, stall_limit: 1s)
+    for (ms, digits) in readings {
+      earlier = slot.state()
+      slot.poll(Sample {
+        time: ms * 1ms,
+        closed: arrays.map([0, 1, 2, 3, 4], at => digits[at] == '1'),
+      })
+
+      if slot.state() == earlier { continue }
+
+      say("{slot.state().name} at {ms} ms")
+      if slot.state() is :off | :locked and slot.latest_unwind is some(unwind) {
+        say("unwound: {unwind.cause}")
+        for failed in unwind.failed_undos { say("the slot may be unsafe: {failed}") }
+      }
+    }
+
+    (state, _) = slot.close()
+    say("closed while {state.name}")
+  })
+}
+
+fn insert(card: Card) -> Outcome {
   runs.keeping(() => {
     var insertion = slot_handlers(card).begin()
     for event in card.events { insertion.feed(event) }
@@ -32,6 +80,10 @@ fn insert(card: Card) -> Outcome {
 }
 
 fn main() {
+  good = Card { title: "Good cards in a slot" }
+  Console.print(good.title)
+  watch_slot(good)
+
   all_the_way = Stage.all.map(Event.made)
   cards = [
     Card { title: "A good card", events: all_the_way },
