@@ -1,6 +1,7 @@
 import arrays
 import random
 import runs
+import sim
 import tasks
 import ./contacts { sample }
 import ./hotplug {
@@ -354,6 +355,18 @@ test "a thousand good cards, with up to 5 ms of bounce, each come up and go down
           == if is_going_in { (SlotState.mated, "{comes_up}") } else { (:empty, "{goes_down}") }
       }
     }
+  })
+}
+
+test "polling a mated card allocates nothing, however many samples there are" {
+  _ = with_slot(slot => {
+    slot.expect_after("0:11111", :empty)
+    slot.expect_after("10:11111", :mated, comes_up)
+    allocated = sim.bytes_allocated(() => {
+      for ms in 11..10_000 { slot.poll(Sample { time: ms * 1ms, closed: [true; 5] }) }
+    })
+
+    expect allocated == 0
   })
 }
 
