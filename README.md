@@ -1,12 +1,12 @@
 # hotplug
-Sequences a hot-swappable card as it slides into a backplane. You register actions and undos for each mating stage (shield, ground, precharge, power, signals), and feed in the contact events. Each stage's actions run as its contact makes. If one fails, or the card is pulled, what was done is undone, newest first.
+Sequences a hot-swappable card as it slides into a backplane. You register actions and undos for each mating stage (shield, ground, precharge, power, signals), and give a slot raw readings of the contacts. It debounces them, and each stage's actions run as its contact makes. If one fails, or the card stalls or is pulled, what was done is undone, newest first.
 
 ## Using it
 Add the package with `stet add PATH/TO/THIS/FOLDER shelf/hotplug`. Then write `may use tasks` below its entry in package.stet, since it runs each handler in a task of its own. It needs no other grant, as only your own handlers touch the hardware. It works in a native program or in JavaScript, but not in a library that's built for C or Wasm.
 
 ```stet
 import runs
-import shelf/hotplug { Event, Handlers, Stage, Tolerance }
+import shelf/hotplug { Handlers, Sample, Slot, Tolerance }
 
 fn main() {
   // The handlers can only be run inside a scope such as this one.
@@ -16,48 +16,86 @@ fn main() {
     handlers.on_pair(:precharge, () => Console.print("limiter on"), () => Console.print("limiter off"))
     handlers.on_pair(:power, () => Console.print("supply on"), () => Console.print("supply off"))
 
-    var insertion = handlers.begin()
-    for stage in Stage.all { insertion.feed(:made(stage)) }
-    insertion.feed(:broke(:signals))  // The card is pulled.
+    // Read the real contacts at each poll, and take its time as `Clock.monotonic() - start`.
+    var slot = Slot.open(handlers, debounce: 10ms, stall_limit: 1s)
+    slot.poll(Sample { time: 0ms, closed: [true, true, true, true, true] })
+    slot.poll(Sample { time: 10ms, closed: [true, true, true, true, true] })
+    slot.poll(Sample { time: 50ms, closed: [true, true, true, true, false] })  // The card is pulled.
 
-    match insertion.finish() {
-      :mated => Console.print("mated")
-      :unwound(cause, failed_undos) => {
-        Console.print("unwound: {cause}")
-        for failed in failed_undos { Console.print("the slot may be unsafe: {failed}") }
-      }
+    (state, latest_unwind) = slot.close()
+    Console.print(state.name)
+    if latest_unwind is some(unwind) {
+      Console.print("unwound: {unwind.cause}")
+      for failed in unwind.failed_undos { Console.print("the slot may be unsafe: {failed}") }
     }
   })
 }
 ```
-This prints `limiter on`, `supply on`, `supply off`, `limiter off` and `unwound: the signals contact broke`. demo/main.stet is a longer program, in which cards also fail.
+This prints `limiter on`, `supply on`, `supply off`, `limiter off`, `off` and `unwound: the signals contact broke`. demo/main.stet is a longer program, in which cards also bounce, stall and fail.
 
+### A slot
+| Call | What it does |
+|-|-|
+| `Slot.open(handlers, debounce, stall_limit)` | Opens an empty slot, with the handlers as they are now. Either time may be zero. It can't be copied or dropped, so it has to be closed. |
+| `slot.poll(Sample { time, closed })` | Takes the time since any fixed start, and whether each contact reads closed, shield first. It deals with a pull, then the stages that are due, and then a stall. |
+| `slot.state()` | Returns `:empty`, `:mating`, `:mated`, `:off` or `:locked`. |
+| `slot.latest_unwind` | Holds the `cause` and the `failed_undos` of the latest unwind, or none. |
+| `slot.eject()` | Unwinds a mating or mated card, with the cause `the controller gave up on the card`. Otherwise it does nothing. |
+| `slot.clear()` | Makes a locked slot empty if its card has come out, as below, and otherwise off. It runs no handler, and does nothing in any other state. |
+| `slot.close()` | Ejects a mating card, leaves a mated one on, and returns the final state and the latest unwind. |
+
+- **A contact makes** once it has read closed in every sample since one that's at least the debounce time old. In an empty slot, that begins a card, so one that's already seated comes up.
+- **A made contact that reads open is a pull,** at once. If several do, the cause names the one nearest to signals.
+- **A mating card stalls,** and is unwound, if the stall limit has passed since one of its contacts last made, and the first contact that isn't made reads open. The cause is `:stalled(contact)`.
+- **After any unwind, the slot is off,** and starts nothing. It's empty again once all five contacts have read open for the debounce time. **If an undo or reversal failed, it's locked instead,** until you clear it.
+- **Use a clock that doesn't jump or wrap.** A time that's earlier than the latest so far counts as that latest time. So the slot's time stands still until your clock catches up, which holds up debouncing and stalls, though a pull still counts.
+- **Keep polling.** A pull or a stall is only seen in a sample, and a pull doesn't interrupt a poll that's still running actions.
+
+### Handlers
 | Call | What it does |
 |-|-|
 | `Handlers.new(tolerance, read_precharge)` | Starts one slot's handlers. The reader returns millivolts, and is called just before the power stage. It may wait for the voltage to settle. If it fails or is out of tolerance, the card is unwound. |
 | `handlers.on_pair(stage, action, reversal)` | Adds an action and its reversal, as `on` and then `on_undo` would. But if the stage stops halfway, the reversals of its actions that succeeded still run, last to first, before any earlier stage is undone. |
 | `handlers.on(stage, action)` | Adds an action. A stage's actions run in the order that they were added, until one fails. |
 | `handlers.on_undo(stage, undo)` | Adds an undo, which only runs if its stage completed. A stage's undos, reversals included, run last to first. One that fails is reported, and the rest still run. |
-| `handlers.begin()` | Starts an insertion, with no contact made. It can't be copied or dropped, so it has to be finished. |
-| `insertion.feed(event)` | Takes `:made(stage)` or `:broke(stage)`, and runs all that it calls for. |
-| `insertion.status()` | Returns `:mating`, `:mated` or `:unwound`. |
-| `insertion.unwind()` | Undoes the completed stages now, as for an eject button or a card that has stalled. |
-| `insertion.finish()` | Returns `:mated` or `:unwound(cause, failed_undos)`. A card that's partway in is unwound first. |
 
 Actions, undos, reversals and the reader may use ports, wait, and `fail Fault { reason }`. One that panics is logged, and counts as having failed with the reason `the work panicked`.
 
 - **Use a pair for anything that you switch on,** since a stage that stops halfway doesn't run the undos from `on_undo`.
 - **An action that fails or panics isn't reversed.** So switch on in one action and check the result in the next, as the demo does. Otherwise the action has to put back its own work, which a value with a `cleanup` does even after a panic.
 - **After a cancel or a deadline, no action starts and the voltage isn't read.** Where one is due, the card is unwound instead, with the cause `the controller gave up on the card`. That's all that a cancel does, so a mated card stays on, and a stage with no action left to start still completes. An action that fails because it was interrupted is still the cause.
+- **`poll`, `eject`, `close`, `feed`, `unwind` and `finish` may wait,** even if no handler does. So other tasks can run between two handlers.
+- **A panic in the controller's own code loses the slot or the insertion,** and runs no undos. So does a handler's panic inside a method that edits a shared value, which ends the process.
+
+### An insertion by hand
+Each card in a slot is an insertion. If your hardware already gives clean events, you can drive one yourself.
+
+| Call | What it does |
+|-|-|
+| `handlers.begin()` | Starts an insertion, with no contact made. It can't be copied or dropped, so it has to be finished. |
+| `insertion.feed(event)` | Takes `:made(stage)` or `:broke(stage)`, and runs all that it calls for. |
+| `insertion.status()` | Returns `:mating`, `:mated` or `:unwound`. |
+| `insertion.unwind()` | Undoes the completed stages now, as for an eject button or a card that has stalled. |
+| `insertion.finish()` | Returns `:mated` or `:unwound(cause, failed_undos)`. A card that's partway in is unwound first. |
+
 - **Keep the insertion for as long as the card is in,** so that pulling it runs the undos. Finishing a mated card leaves it running, with nothing to undo it.
 - **Debounce the contacts first.** Any contact that makes and then breaks is a pull, and an unwound insertion ignores all events. To try again, begin a new one, and feed it the contacts that are still made. After a pull, first wait for the card to be seated again or right out, or you'd power up a card that's on its way out.
 - **A contact that makes early waits** for the stages before it. There's no time limit, so call `unwind` if a card stalls.
 - **A pull is only seen when it's fed.** It doesn't interrupt a call of `feed` that's still running actions. When you poll, feed the open contacts before the made ones, or a stage could start on a contact that has just broken.
-- **`feed`, `unwind` and `finish` may wait,** even if no handler does. So other tasks can run between two handlers.
-- **A panic in the controller's own code loses the insertion,** and runs no undos. So does a handler's panic inside a method that edits a shared value, which ends the process.
 
 ## What's proved
-These hold for any events, any failures and any number of handlers, as long as no handler hangs, ends the process or calls back into this package. proved.stet has the rules for a whole insertion.
+These hold for any events, any failures and any number of handlers, as long as no handler hangs, ends the process or calls back into this package. slot.stet and contacts.stet have the rules for a slot, and proved.stet has those for a whole insertion.
+
+For a slot, with any samples:
+- Any undo or reversal that fails locks the slot, and nothing else does. It then starts no action, and stays locked, until it's cleared.
+- A stage starts, or the voltage is read, only when its contact and every earlier one has read closed for the debounce time, and still does. An earlier time counts as the latest so far.
+- If a card's made contact reads open, that sample starts no stage, undoes every stage that had completed, and names the broken contact nearest to signals.
+- A sample unwinds a card for a pull, a failure, a bad voltage, a handler that a cancel holds back or a stall, and for nothing else. A stall is as described above, and is named as the cause if nothing else went wrong. Otherwise a card is mating once any contact has made, and mated once all five have.
+- An off slot starts no action, and is empty just when all five contacts have read open for the debounce time.
+- Ejecting, clearing and closing do what the table says, and start no action.
+- The latest unwind has each undo or reversal that failed in it, and no other, and only another unwind changes it.
+
+For an insertion, whether you drive it or a slot does:
 - `on`, `on_undo` and `on_pair` add their handlers to the end of their own stage, and change nothing else. A reversal is tied to the action that it came with. An insertion keeps the handlers that it began with.
 - No action starts until every action of every earlier stage has succeeded, so no stage is skipped. The order is shield, ground, precharge, power and signals. A stage's actions start in the order that they were added, and at most once each.
 - No action starts before its stage's contact has made, or after a failure or a pull.
@@ -70,7 +108,7 @@ These hold for any events, any failures and any number of handlers, as long as n
 - The reported cause is the first thing that went wrong, with the right stage, fault or reading.
 - Every undo or reversal that failed is reported with its stage and fault, and no other is.
 
-The compiler refuses a program that drops an insertion or finishes one twice, and test/misuse.sh checks that it does. It also refuses a new function in hotplug.stet that ends an insertion other than through `finish`, since the plan inside one has to be finished too. test/one_ending.sh checks that, and fails if anything else in hotplug.stet or plan.stet takes an insertion or a plan apart.
+The compiler refuses a program that drops an insertion or a slot, or ends one twice, and test/misuse.sh checks that it does. It also refuses a new function in hotplug.stet that ends an insertion other than through `finish`, since the plan inside one has to be finished too. test/one_ending.sh checks that, and fails if anything else in hotplug.stet or plan.stet takes an insertion or a plan apart.
 
 **Where the proofs stop.** A claim can't name a stored handler. So the proofs are about the calls of three one-line functions in hotplug.stet, `run_action`, `run_undo` and `read_voltage`, each of which runs one handler through handler.stet. The compiler refuses any other way to run one from outside that file. The proofs don't say what your handlers do to the hardware, or that an undo works. Nor would anything catch a new function in hotplug.stet that gave a running insertion other handlers, or one in plan.stet that changed what a plan has recorded.
 
@@ -80,7 +118,10 @@ The compiler refuses a program that drops an insertion or finishes one twice, an
 - That a handler that panics counts as one that failed.
 - That the failed undos are listed in the order that they ran, with one entry for each, even if two are alike.
 - That undos and reversals can wait after a cancel or a deadline, for the 5 seconds that NOTES.md gives them, and that the rest still run after that.
-- That insertions don't affect each other, whether they share their handlers or run in tasks at the same time.
+- That insertions or slots don't affect each other, whether they share their handlers or run in tasks at the same time.
+- That a slot reports the insertion's own cause after a failure, a bad voltage or a cancel.
 - The wording of a cause and of a failed undo.
 
-The tests also compare each handler call, status and outcome with a plain model of the rules, over generated handlers, pairs, events, ejects, failures, panics, cancels and deadlines.
+The tests also compare each handler call, status and outcome with a plain model of the rules, over generated handlers, pairs, events, ejects, failures, panics, cancels and deadlines. A slot is compared with a model that keeps every sample, over generated readings, times, failures, cancels, ejects and clears.
+
+Polling a mated card is tested to allocate nothing. That a slot doesn't grow with each card was measured by hand. A program took 1.3 MB for a thousand cards, and the same for ten million.
