@@ -1,10 +1,13 @@
-import arrays
+// Builds a reading of the five contacts from a test of each one's position.
+pub fn closed_where(is_closed: fn(Int) -> Bool) -> [Bool; 5] {
+  [is_closed(0), is_closed(1), is_closed(2), is_closed(3), is_closed(4)]
+}
 
 // Reads a sample that's written as its time in ms, and a digit for each contact, as in `10:11100`.
 pub fn sample(written: Str) -> Sample {
   (ms, some(digits)) = written.cut(':') else panic("a sample has a colon")
   time = Duration.from_ms(ms.to_int() else panic("a sample starts with its time"))
-  Sample { time, closed: arrays.map([0, 1, 2, 3, 4], at => digits[at] == '1') }
+  Sample { time, closed: closed_where(at => digits[at] == '1') }
 }
 
 fn contacts_after(samples: Str, debounce: Duration = 10ms) -> Contacts {

@@ -1,9 +1,8 @@
-import arrays
 import random
 import runs
 import sim
 import tasks
-import ./contacts { sample }
+import ./contacts { closed_where, sample }
 import ./hotplug {
   Extra, FakeShelf, Fault, Model, Shelf, handlers_with, twelve_volts, work, work_or_report,
 }
@@ -342,7 +341,7 @@ test "a thousand good cards, with up to 5 ms of bounce, each come up and go down
       // Each contact changes 3 ms after the one before it, and reads at random for the next 5.
       for is_going_in in [true, false] {
         for ms in 0..30 {
-          closed = arrays.map([0, 1, 2, 3, 4], at => {
+          closed = closed_where(at => {
             age = ms - 3 * if is_going_in { at } else { 4 - at }
             if 0 <= age < 5 { rng.below(2) == 0 } else { (age >= 5) == is_going_in }
           })
@@ -529,7 +528,7 @@ fn Sample.make(edit self, move: Move) -> Bool {
   match move {
     :read(closed, ms) => self = Sample { time: @time + ms * 1ms, closed }
     :slide(depth, ms) => {
-      @closed = arrays.map([0, 1, 2, 3, 4], at => at < depth)
+      @closed = closed_where(at => at < depth)
       @time += ms * 1ms
     }
     :flip(stage, ms) => {
@@ -568,7 +567,7 @@ test "one card after another, with anything in between, agrees with the model" (
   compare_with_model(debounce * 1ms, stall_limit * 2ms, moves)
 }
 
-fn each_reading() -> [Bool; 5] { arrays.map([0; 5], _ => each(false, true)) }
+fn each_reading() -> [Bool; 5] { closed_where(_ => each(false, true)) }
 
 test "every pair of readings, each held until it settles, agrees with the model" {
   compare_with_model(2ms, 5ms, [

@@ -1,6 +1,5 @@
 // A controller for one slot of a storage shelf, on pretend hardware. It polls a slot as cards come
 // and go, and then drives four insertions by hand.
-import arrays
 import hotplug { Event, Fault, Handlers, Outcome, Sample, Slot, Stage, Tolerance }
 import runs
 
@@ -51,12 +50,11 @@ fn watch_slot(card: Card) {
   runs.keeping(() => {
     var slot = Slot.open(slot_handlers(card), debounce: 10ms, stall_limit: 1s)
     for (ms, digits) in readings {
-      earlier = slot.state()
-      slot.poll(Sample {
-        time: ms * 1ms,
-        closed: arrays.map([0, 1, 2, 3, 4], at => digits[at] == '1'),
-      })
+      var closed = [false; 5]
+      for at in 0..5 { closed[at] = digits[at] == '1' }
 
+      earlier = slot.state()
+      slot.poll(Sample { time: ms * 1ms, closed })
       if slot.state() == earlier { continue }
 
       say("{slot.state().name} at {ms} ms")
