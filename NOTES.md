@@ -1,7 +1,7 @@
 # Notes
 
 ## Open questions about the spec
-- **Should a slot recover from a clock that has jumped?** An earlier time counts as the latest so far, as the ticket says. So after one sample from far in the future, or a counter that wraps, the slot's time stands still. Pulls and ejects still work, but a card that then rests halfway in never stalls, and keeps the limiter on. README.md warns of it.
+None.
 
 ## Rules that must always hold
 1. A stage's actions never start until every earlier stage's actions have succeeded.
@@ -15,8 +15,10 @@
 9. Once an undo or reversal has failed, a slot starts no action until it's cleared.
 10. A slot starts a stage only when its contact, and every earlier one, has read closed for the debounce time and still does.
 11. After any sample, a card with a made contact that read open has been unwound.
+12. A restart never powers a card before its off time has passed.
+13. A restart that has been called off never powers a card.
 
-Each card in a slot is an insertion, so rules 1 to 8 hold for each card.
+Each card in a slot is an insertion, and so is each try that a restart gives it. So rules 1 to 8 hold for each.
 
 ## Other rules
 - Both ends of the tolerance are allowed.
@@ -35,8 +37,15 @@ Each card in a slot is an insertion, so rules 1 to 8 hold for each card.
 - With a debounce time of zero, a pull that opens all five contacts leaves the slot empty at once, unless it's locked. It's never seen to be off.
 - With a stall limit of zero, a card can stall in the very sample that begins it, after the stages that were due have run.
 - Any contact that makes starts the stall limit again, even one that's out of order.
-- A debounce time or a stall limit below zero acts as zero.
+- A debounce time, a stall limit or an off time below zero acts as zero.
 - A card that's unwound before any stage has run still leaves the slot off, and counts as the latest unwind.
 - Clearing a slot keeps its latest unwind, with the failed undos.
 - A lock ends with its slot. One that's opened afterward starts empty, and runs every action for a seated card, even one that was left on.
-- A cancel or a deadline counts for a poll as it does for `feed`. A card that it unwinds leaves the slot off, so it has to come out before it's tried again.
+- A cancel or a deadline counts for a poll as it does for `feed`. A card that it unwinds leaves the slot off, so it has to come out or be restarted before it's tried again. That uses up a restart's one try too.
+- A slot needn't recover from a clock that jumps or wraps.
+
+## Other rules for a restart
+- If an undo or reversal fails as a restart unwinds the card, the slot is locked and not restarting, by rule 9. Clearing it doesn't bring the restart back, but a slot that's been cleared can be restarted.
+- A restart of a slot that's already restarting does nothing, even if its off time is longer.
+- The off time is counted in the slot's time. So if the first sample has an earlier time than the latest so far, it counts from that latest time.
+- An off time ends with its restart. Once that's called off, it doesn't hold up another restart, or a card that comes in after the slot has been empty.
