@@ -84,6 +84,12 @@ pub fn Contacts.is_any_made(self) -> Bool {
   Stage.all.any(stage => @is_made(stage))
 }
 
+pub fn Contacts.are_all_made(self) -> Bool {
+  claim result == every stage: Stage { @is_made(stage) }
+
+  Stage.all.all(stage => @is_made(stage))
+}
+
 // Whether all five have read open for the debounce time, and still do.
 pub fn Contacts.is_vacant(self) -> Bool {
   claim result == @has_held(:all_open)

@@ -25,7 +25,7 @@ pub shared port Shelf = FakeShelf {
   take_jobs,
 }
 
-pub fn FakeShelf.new() -> FakeShelf { FakeShelf {} }
+pub fn FakeShelf.new(millivolts: Int) -> FakeShelf { FakeShelf { millivolts } }
 
 fn FakeShelf.attempt(edit self, job: Str) -> Bool {
   @jobs.push(job)

@@ -31,6 +31,7 @@ pub type Cause =
   | out_of_tolerance(Int)  // It holds the reading, in millivolts.
   | abandoned  // The controller gave up on it, or its task was canceled.
   | stalled(Stage)  // It rested partway into a slot. It holds the first contact that wasn't made.
+  | restarted  // The controller is cycling its power.
 
 Cause is Shown {
   fn text(self) -> Text {
@@ -42,6 +43,7 @@ Cause is Shown {
         "the precharge voltage of {millivolts} mV is out of tolerance"
       :abandoned => "the controller gave up on the card"
       :stalled(stage) => "the card stalled before the {stage.name} contact"
+      :restarted => "the controller restarted the card"
     }
   }
 }

@@ -8,13 +8,19 @@ must only panic explicitly
 import ./contacts { Contacts, Sample }
 import ./hotplug { Cause, FailedUndo, Handlers, Insertion, Stage, reports_failed_undos }
 
-pub type SlotState = empty | mating | mated | off | locked
+pub type SlotState = empty | mating | mated | off | locked | restarting
 
 // Why a card was unwound, and which of its undos and reversals failed.
 pub data Unwind { cause: Cause, failed_undos: List<FailedUndo> }
 
 // What keeps a slot from starting anything after an unwind.
-type Hold = off | locked
+type Hold = off | locked | restarting(Restart)
+
+// A seated card's wait to be brought up again.
+type Restart {
+  off_time: Duration,
+  since: Duration? = none,  // The time of the first sample after the restart.
+}
 
 // It can't be copied or dropped, so it has to end with `close`.
 pub unique type Slot {
@@ -57,6 +63,7 @@ pub fn Slot.state(self) -> SlotState {
   match @hold {
     some(:off) => :off
     some(:locked) => :locked
+    some(:restarting(_)) => :restarting
     none if @insertion.status() is :mated => :mated
     none => if @contacts.is_any_made() { :mating } else { :empty }
   }
@@ -126,6 +133,7 @@ pub fn Slot.poll(edit self, sample: Sample) uses tasks {
   @contacts = @contacts.after(sample)
   prove every stage: Stage { @contacts.is_made(stage) == contacts.is_made(stage) }
   prove every stage: Stage { sample.closed[Int(stage)] or not contacts.is_made(stage) }
+  if @hold is some(:restarting(restart)) { @hold = restart.hold_after(@contacts) }
   if @hold is none {
     if pulled is some(contact) {
       prove @insertion.is_made(contact)
@@ -147,13 +155,28 @@ pub fn Slot.poll(edit self, sample: Sample) uses tasks {
   if @hold == :off and @contacts.is_vacant() { @hold = none }
 }
 
-// Unwinds a mating or mated card, as for an eject button. In any other state, it does nothing.
+// Cycles the power of a card that's mated, or that's off with all five contacts made. It's brought
+// up again by a sample, once the off time has passed since the next one. Otherwise it does nothing.
+pub fn Slot.restart(edit self, off_time: Duration) uses tasks {
+  if @state() is :mated {
+    @insertion.unwind_for(:restarted)
+    end_card(@handlers, edit @insertion, edit @hold, edit @latest_unwind)
+  }
+
+  // If an undo has just failed, the slot is locked, and stays so.
+  if @hold == :off and @contacts.are_all_made() { @hold = :restarting(Restart { off_time }) }
+}
+
+// Unwinds a mating or mated card, as for an eject button, or calls a restart off. In any other
+// state, it does nothing.
 pub fn Slot.eject(edit self) uses tasks {
   spec start = old self
 
   claim before Handlers.run_action(_, _, _) { false }
   claim if start.state() is :mating | :mated {
     @state() is :off | :locked and has_given_up(start.insertion, @latest_unwind)
+  } else if start.state() is :restarting {
+    identical(self, Slot { ..start, hold: :off }) and Handlers.run_undo never called
   } else {
     identical(self, start) and Handlers.run_undo never called
   }
@@ -161,11 +184,13 @@ pub fn Slot.eject(edit self) uses tasks {
   if @state() is :mating | :mated {
     @insertion.unwind()
     end_card(@handlers, edit @insertion, edit @hold, edit @latest_unwind)
+  } else if @state() is :restarting {
+    @hold = :off
   }
 }
 
-// Unlocks a locked slot, without running any handler. A card that's still in has to come out before
-// it's tried again. In any other state, it does nothing.
+// Unlocks a locked slot, without running any handler. A card that's still in has to come out or be
+// restarted before it's tried again. In any other state, it does nothing.
 pub fn Slot.clear(edit self) {
   claim never uses tasks  // So it can't run a handler.
   claim identical(self, Slot { ..old self, hold: @hold })
@@ -180,7 +205,8 @@ pub fn Slot.clear(edit self) {
   }
 }
 
-// Ends the slot. A mated card is left on, and one that's partway in is unwound.
+// Ends the slot. A mated card is left on, one that's partway in is unwound, and a restart is called
+// off.
 pub fn Slot.close(take self) -> (SlotState, Unwind?) uses tasks {
   spec start = old self
 
@@ -190,15 +216,24 @@ pub fn Slot.close(take self) -> (SlotState, Unwind?) uses tasks {
       and (result.0 is :locked) == Handlers.run_undo failed
       and has_given_up(start.insertion, result.1)
   } else {
-    result.0 == start.state() and result.1 == start.latest_unwind and Handlers.run_undo never called
+    result.0 == (if start.state() is :restarting { SlotState.off } else { start.state() })
+      and result.1 == start.latest_unwind
+      and Handlers.run_undo never called
   }
 
   var slot = take self
-  if slot.state() is :mating { slot.eject() }
+  if slot.state() is :mating | :restarting { slot.eject() }
   state = slot.state()
   Slot { insertion, latest_unwind, .. } = take slot
   _ = insertion.finish()  // It's mated or has nothing made, so there's nothing to undo.
   (state, latest_unwind)
+}
+
+// Returns what holds the slot once the contacts have taken a sample, or none if the card is due.
+fn Restart.hold_after(self, contacts: Contacts) -> Hold? {
+  if not contacts.are_all_made() { return :off }
+  since = @since else contacts.now
+  if contacts.now - since >= @off_time { none } else { :restarting(Restart { ..self, since }) }
 }
 
 fn end_card(

@@ -7,12 +7,12 @@ import ./hotplug {
   Extra, FakeShelf, Fault, Model, Shelf, handlers_with, twelve_volts, work, work_or_report,
 }
 
-with Shelf = FakeShelf.new()
+with Shelf = FakeShelf.new(millivolts: 11_900)
 
 fn paired_handlers() -> Handlers {
   var handlers = Handlers.new(twelve_volts, () => {
     work("read")
-    11_900
+    Shelf.voltage()
   })
 
   handlers.on_pair(:precharge, () => work("limiter on"), () => work("limiter off"))
@@ -332,6 +332,166 @@ test "a pull or a failure is the cause, in a sample that would also be a stall" 
     slot.expect_after("0:11100", :off, "limiter on")
     expect slot.cause() == "a precharge action failed: limiter on"
   })
+}
+
+// Brings a card up, and restarts it.
+fn Slot.restart_mated(edit self, off_time: Duration) {
+  @expect_after("0:11111", :empty)
+  @expect_after("10:11111", :mated, comes_up)
+  @expect_restart(off_time, :restarting, goes_down)
+  expect @cause() == "the controller restarted the card"
+}
+
+fn Slot.expect_restart(edit self, off_time: Duration, state: SlotState, calls: Str = "") {
+  @restart(off_time)
+  expect (@state(), Shelf.take_jobs()) == (state, "{calls}")
+}
+
+test "a restart cycles a mated card's power, with the off time counted from the next sample" {
+  _ = with_slot(slot => {
+    slot.restart_mated(2s)
+    slot.expect_after("500:11111 2499:11111", :restarting)
+    slot.expect_after("2500:11111", :mated, comes_up)
+    expect slot.latest_unwind == unwound_by(:restarted)
+    slot.expect_after("2600:11110", :off, goes_down)
+    expect slot.cause() == "the signals contact broke"
+  })
+}
+
+test "each restart gives a card that failed one more try, with its voltage read afresh" {
+  Shelf.set_voltage(7_200)
+  _ = with_slot(slot => {
+    slot.expect_after("0:11111", :empty)
+    slot.expect_after("10:11111", :off, "limiter on, read, limiter off")
+    slot.expect_restart(100ms, :restarting)
+    slot.expect_after("20:11111", :restarting)
+    expect slot.cause() == "the precharge voltage of 7200 mV is out of tolerance"
+    slot.expect_after("120:11111", :off, "limiter on, read, limiter off")
+    slot.expect_after("5000:11111", :off)
+
+    Shelf.set_voltage(11_900)
+    slot.expect_restart(0ms, :restarting)
+    slot.expect_after("5001:11111", :mated, comes_up)
+  })
+}
+
+test "a pull calls a restart off, even in the sample that would have brought the card up" {
+  _ = with_slot(slot => {
+    slot.restart_mated(100ms)
+    slot.expect_after("20:11111", :restarting)
+    slot.expect_after("120:11110", :off)
+    expect slot.cause() == "the controller restarted the card"
+    slot.expect_after("130:11111 300:11111 310:00000", :off)
+    slot.expect_after("320:00000", :empty)
+  })
+}
+
+test "any contact that reads open calls a restart off, in the first sample or a later one" {
+  open = each(0..5)
+  closed = with_slot(slot => {
+    slot.restart_mated(100ms)
+    slot.expect_after(each("", "20:11111"), :restarting)
+    slot.poll(Sample { time: 30ms, closed: closed_where(at => at != open) })
+    slot.expect_after("31:11111 500:11111", :off)
+  })
+
+  expect closed == (:off, unwound_by(:restarted))
+}
+
+test "with no debounce time, a pull that calls a restart off can leave the slot empty at once" {
+  _ = with_slot(debounce: 0ms, slot => {
+    slot.expect_after("0:11111", :mated, comes_up)
+    slot.expect_restart(100ms, :restarting, goes_down)
+    slot.expect_after("1:00000", :empty)
+    slot.expect_after("2:11111", :mated, comes_up)
+  })
+}
+
+test "ejecting or closing calls a restart off" {
+  closed = with_slot(slot => {
+    slot.restart_mated(100ms)
+    slot.expect_after("20:11111", :restarting)
+    slot.eject()
+    expect slot.state() == :off
+    slot.expect_after("500:11111", :off)
+    slot.expect_restart(100ms, :restarting)
+  })
+
+  expect closed == (:off, unwound_by(:restarted)) and Shelf.take_jobs() == ""
+}
+
+test "a restart does nothing unless the card is seated" {
+  _ = with_slot(slot => {
+    slot.expect_restart(0ms, :empty)
+    slot.expect_after("0:11100", :empty)
+    slot.expect_after("10:11100", :mating, "limiter on")
+    slot.expect_restart(0ms, :mating)
+    slot.expect_after("1010:11100", :off, "limiter off")
+    slot.expect_restart(0ms, :off)
+    slot.expect_after("1020:11111", :off)
+    slot.expect_restart(0ms, :off)
+    slot.expect_after("1030:11111", :off)
+    slot.expect_restart(0ms, :restarting)
+    slot.expect_after("1031:11111", :mated, comes_up)
+  })
+}
+
+test "a second restart doesn't change the wait, and nor does time that goes back" {
+  _ = with_slot(slot => {
+    slot.restart_mated(100ms)
+    slot.expect_after("20:11111", :restarting)
+    slot.expect_restart(each(0ms, 1h), :restarting)
+    slot.expect_after("5:11111 119:11111", :restarting)
+    slot.expect_after("120:11111", :mated, comes_up)
+  })
+}
+
+test "an off time counts from the latest time so far, if the first sample's is earlier" {
+  _ = with_slot(slot => {
+    slot.restart_mated(100ms)
+    slot.expect_after("-500:11111 109:11111", :restarting)
+    slot.expect_after("110:11111", :mated, comes_up)
+  })
+}
+
+test "an off time below zero acts as zero, and the longest doesn't pass at the end of time" {
+  _ = with_slot(slot => {
+    slot.restart_mated(-1ms)
+    slot.expect_after("10:11111", :mated, comes_up)
+    slot.expect_restart(Duration.from_ms(Int.max_value()), :restarting, goes_down)
+    slot.expect_after("20:11111 {Int.max_value()}:11111", :restarting)
+  })
+}
+
+test "an undo that fails in a restart locks the slot, and clearing it doesn't resume the restart" {
+  Shelf.break_job("supply off")
+  _ = with_slot(slot => {
+    slot.expect_after("0:11111", :empty)
+    slot.expect_after("10:11111", :mated, comes_up)
+    slot.expect_restart(0ms, :locked, goes_down)
+    expect slot.latest_unwind == Unwind { cause: :restarted, failed_undos: [stuck] }
+    slot.expect_after("20:11111", :locked)
+    slot.expect_restart(0ms, :locked)
+    slot.clear()
+    slot.expect_after("30:11111", :off)
+    slot.expect_restart(0ms, :restarting)
+    slot.expect_after("40:11111", :mated, comes_up)
+  })
+}
+
+test "a cancel doesn't hold up a restart's unwind, but it uses up the one try" {
+  closed = with_slot(debounce: 0ms, slot => {
+    slot.expect_after("0:11111", :mated, comes_up)
+    tasks.limit_waits(0s, () => {
+      slot.expect_restart(10ms, :restarting, goes_down)
+      slot.expect_after("1:11111", :restarting)
+      slot.expect_after("11:11111", :off)
+    })
+
+    slot.expect_after("500:11111", :off)
+  })
+
+  expect closed == (:off, unwound_by(:abandoned))
 }
 
 test "a thousand good cards, with up to 5 ms of bounce, each come up and go down once" {

@@ -235,7 +235,7 @@ spec fn has_true_cause(start: Plan, plan: Plan) -> Bool {
         and not start.tolerance.allows(millivolts)
       some(:abandoned) =>
         Handlers.run_action failed Canceled(_) or Handlers.read_voltage failed Canceled(_)
-      some(:pulled(_) | :stalled(_)) => false
+      some(:pulled(_) | :stalled(_) | :restarted) => false
     }
   }
 }
