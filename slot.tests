@@ -542,6 +542,8 @@ type SlotModel {
   card: Model = new_card(),
   last_made_at: Duration = 0s,
   latest_unwind: Unwind? = none,
+  off_time: Duration = 0s,
+  samples_before_restart: Size = 0,
 }
 
 fn new_card() -> Model {
@@ -562,7 +564,10 @@ fn SlotModel.poll(edit self, given: Sample, broken: [Text], is_canceled: Bool) {
   now = (@samples + [given]).map(each => each.time).max() else panic("there's a sample")
   @samples.push(Sample { ..given, time: now })
   made = Stage.all.filter(stage => @has_held(each => each.closed[Int(stage)]))
-  if @state is :empty and not made.is_empty() {
+  if @state is :restarting and given.closed.has(false) { @state = :off }
+
+  is_due = @state is :restarting and now - @samples[@samples_before_restart].time >= @off_time
+  if is_due or (@state is :empty and not made.is_empty()) {
     @card = new_card()
     @state = :mating
   }
@@ -602,7 +607,26 @@ fn SlotModel.note_card(edit self) {
   }
 }
 
+fn SlotModel.restart(edit self, off_time: Duration, broken: [Text]) {
+  is_seated = Stage.all.all(stage => @has_held(each => each.closed[Int(stage)]))
+  match @state {
+    :mated => {
+      @card.broken = broken
+      @card.unwind(:restarted)
+      @note_card()
+      if @state is :locked { return }
+    }
+    :off if is_seated => {}
+    else => return
+  }
+
+  @state = :restarting
+  @off_time = off_time
+  @samples_before_restart = @samples.size
+}
+
 fn SlotModel.eject(edit self, broken: [Text]) {
+  if @state is :restarting { @state = :off }
   if @state is not (:mating | :mated) { return }
   @card.broken = broken
   @card.unwind(:abandoned)
@@ -627,7 +651,8 @@ table job_of(trouble: Trouble) -> Str {
   :shield_undo    => "undo shield"
 }
 
-// A move that has a time takes a sample, that long after the last one or before it.
+// A restart has its off time. Any other move that has a time takes a sample, that long after the
+// last one or before it.
 type Move =
   | read([Bool; 5], Millis)
   | slide(Depth, Millis)
@@ -635,6 +660,7 @@ type Move =
   | wait(Millis)
   | go_back(Millis)
   | wait_canceled(Millis)
+  | restart(Millis)
   | eject
   | clear
   | break_job(Trouble)
@@ -654,6 +680,10 @@ fn compare_with_model(debounce: Duration, stall_limit: Duration, moves: [Move]) 
       }
 
       match move {
+        :restart(ms) => {
+          slot.restart(ms * 1ms)
+          model.restart(ms * 1ms, broken)
+        }
         :eject => {
           slot.eject()
           model.eject(broken)
@@ -677,7 +707,7 @@ fn compare_with_model(debounce: Duration, stall_limit: Duration, moves: [Move]) 
       expect (slot.state(), slot.latest_unwind) == (model.state, model.latest_unwind)
     }
 
-    if model.state is :mating { model.eject(broken) }
+    if model.state is :mating | :restarting { model.eject(broken) }
     expect slot.close() == (model.state, model.latest_unwind)
     expect Shelf.take_jobs() == model.card.jobs.join(", ")
   })
@@ -697,7 +727,7 @@ fn Sample.make(edit self, move: Move) -> Bool {
     }
     :wait(ms) | :wait_canceled(ms) => @time += ms * 1ms
     :go_back(ms) => @time -= ms * 1ms
-    :eject | :clear | :break_job(_) | :mend_jobs => return false
+    :restart(_) | :eject | :clear | :break_job(_) | :mend_jobs => return false
   }
 
   true
@@ -725,6 +755,48 @@ test "one card after another, with anything in between, agrees with the model" (
   })
 
   compare_with_model(debounce * 1ms, stall_limit * 2ms, moves)
+}
+
+test "one restart after another, with anything in between, agrees with the model" (
+  debounce: Millis,
+  stall_limit: Millis,
+  restarts: List<(Millis, List<Move>)>,
+) {
+  // Random moves seldom restart a seated card and then wait, so each restart is given that much.
+  moves = restarts.flat_map(((off_time, meanwhile)) => {
+    [Move.slide(5, 1), :wait(6), :restart(off_time)]
+      + meanwhile.first_items(3)
+      + [Move.wait(1), :wait(3), :wait(3)]
+  })
+
+  compare_with_model(debounce * 1ms, stall_limit * 2ms, moves)
+}
+
+fn each_move() -> Move {
+  each(
+    Move.wait(1),
+    :wait(2),
+    :go_back(2),
+    :wait_canceled(2),
+    :flip(:ground, 2),
+    :slide(0, 2),
+    :restart(0),
+    :eject,
+    :clear,
+  )
+}
+
+test "every three moves after a restart agree with the model" {
+  compare_with_model(each(0ms, 2ms), 5ms, [
+    :slide(5, 1),
+    :wait(2),
+    :restart(2),
+    each_move(),
+    each_move(),
+    each_move(),
+    :slide(5, 2),
+    :wait(2),
+  ])
 }
 
 fn each_reading() -> [Bool; 5] { closed_where(_ => each(false, true)) }
