@@ -20,6 +20,9 @@ type Hold = off | locked | restarting(Restart)
 type Restart {
   off_time: Duration,
   since: Duration? = none,  // The time of the first sample after the restart.
+
+  // The samples from before the restart. Only claims read it, and it's never stored.
+  earlier: ProofOnly<List<Sample>>,
 }
 
 // It can't be copied or dropped, so it has to end with `close`.
@@ -35,11 +38,22 @@ pub unique type Slot {
   claim every stage: Stage {
     @insertion.is_made(stage) == (@hold is none and @contacts.is_made(stage))
   }
+  claim @hold is none or not @insertion.has_voltage()
+  claim if @hold is some(:restarting(restart)) { restart.matches_samples(@contacts) }
 
   claim every method {
     identical(@handlers, old @handlers) and @stall_limit == old @stall_limit
   }
   claim every method except [poll] { identical(@contacts, old @contacts) }
+
+  // Only `restart` begins a wait, so one that's been called off can't come back, or be shortened.
+  claim every method except [restart] {
+    if @hold is some(:restarting(restart)) {
+      old @hold is some(:restarting(was))
+        and restart.off_time == was.off_time
+        and restart.earlier == was.earlier
+    }
+  }
 
   // Any failed undo locks it, and only `clear` unlocks it. No other method starts an action first.
   claim every method except [clear] {
@@ -79,10 +93,18 @@ pub fn Slot.poll(edit self, sample: Sample) uses tasks {
     start.state() is not (:off | :locked) and Handlers.run_undo never failed
   }
 
+  // Nor does one start while a restart is waiting, or in the sample that calls it off.
+  claim before Handlers.run_action(_, _, _) { not start.is_held_for(sample) }
+  claim if start.is_held_for(sample) {
+    Handlers.run_stage never called and Handlers.read_voltage never called
+  }
+
   // A stage only starts if its contact, and every earlier one, is made as of this sample.
   claim before Handlers.run_stage(_, stage) { is_made_up_to(stage, contacts) }
   claim before Handlers.run_action(_, stage, _) { is_made_up_to(stage, contacts) }
-  claim before Handlers.read_voltage(_) { start.hold is none and is_made_up_to(:power, contacts) }
+  claim before Handlers.read_voltage(_) {
+    not start.is_held_for(sample) and is_made_up_to(:power, contacts)
+  }
 
   // The same from the raw readings alone: nothing is switched on across an open contact.
   claim before Handlers.run_action(_, stage, _) {
@@ -114,11 +136,20 @@ pub fn Slot.poll(edit self, sample: Sample) uses tasks {
     @latest_unwind == start.latest_unwind and Handlers.run_undo never called
   }
 
-  // After an unwind, the slot is off until it's vacant. Otherwise it follows the contacts.
+  // A restart that's due brings the card up from the first stage, on a fresh reading.
+  claim if start.state() is :restarting and @state() is :mated {
+    (every stage: Stage { Handlers.run_stage(stage: stage) returned _ })
+      and Handlers.read_voltage called
+  }
+
+  // After an unwind, or a restart that's called off, the slot is off until it's vacant. Otherwise
+  // it waits for a restart to be due, or follows the contacts.
   claim @state() is :locked
     or @state()
-      == if start.must_unwind(sample) or start.state() is :off {
+      == if start.must_unwind(sample) or start.state() is :off or start.is_called_off_by(sample) {
         if contacts.is_vacant() { SlotState.empty } else { :off }
+      } else if start.is_held_for(sample) {
+        :restarting
       } else if every stage: Stage { contacts.is_made(stage) } {
         :mated
       } else if contacts.is_any_made() {
@@ -134,10 +165,17 @@ pub fn Slot.poll(edit self, sample: Sample) uses tasks {
   prove every stage: Stage { @contacts.is_made(stage) == contacts.is_made(stage) }
   prove every stage: Stage { sample.closed[Int(stage)] or not contacts.is_made(stage) }
   if @hold is some(:restarting(restart)) { @hold = restart.hold_after(@contacts) }
+  prove (@hold is not none) == start.is_held_for(sample)
+  prove (@hold is some(:off)) == (start.state() is :off or start.is_called_off_by(sample))
+  prove (@hold is some(:locked)) == (start.state() is :locked)
+  prove (pulled is not none and @hold is none)
+    == any stage: Stage { start.is_pulled_at(stage, sample) }
   if @hold is none {
     if pulled is some(contact) {
+      prove start.hold is none
       prove @insertion.is_made(contact)
       @insertion.feed(:broke(contact))
+      prove undid_completed(start.insertion)
     } else {
       feed_made(edit @insertion, @contacts)
 
@@ -147,24 +185,45 @@ pub fn Slot.poll(edit self, sample: Sample) uses tasks {
       }
     }
 
+    prove (@insertion.status() is :unwound) == start.must_unwind(sample)
     if @insertion.status() is :unwound {
+      prove undid_completed(start.insertion)
       end_card(@handlers, edit @insertion, edit @hold, edit @latest_unwind)
     }
   }
 
-  if @hold == :off and @contacts.is_vacant() { @hold = none }
+  if @hold is some(:off) and @contacts.is_vacant() { @hold = none }
 }
 
 // Cycles the power of a card that's mated, or that's off with all five contacts made. It's brought
 // up again by a sample, once the off time has passed since the next one. Otherwise it does nothing.
 pub fn Slot.restart(edit self, off_time: Duration) uses tasks {
+  spec start = old self
+  spec is_seated = start.state() is :off and every stage: Stage { start.contacts.is_made(stage) }
+
+  claim before Handlers.run_action(_, _, _) { false }
+  claim if start.state() is :mated {
+    @state() is :restarting | :locked and has_unwound(start.insertion, :restarted, @latest_unwind)
+  } else {
+    Handlers.run_undo never called
+      and identical(self, Slot { ..start, hold: @hold })
+      and if is_seated { @state() is :restarting } else { identical(@hold, start.hold) }
+  }
+
+  // A new wait has this off time, and counts none of the samples so far.
+  claim if start.state() is not :restarting and @hold is some(:restarting(restart)) {
+    restart.off_time == off_time and restart.earlier == @contacts.samples
+  }
+
   if @state() is :mated {
     @insertion.unwind_for(:restarted)
     end_card(@handlers, edit @insertion, edit @hold, edit @latest_unwind)
   }
 
   // If an undo has just failed, the slot is locked, and stays so.
-  if @hold == :off and @contacts.are_all_made() { @hold = :restarting(Restart { off_time }) }
+  if @hold is some(:off) and @contacts.are_all_made() {
+    @hold = :restarting(Restart { off_time, earlier: proof_only(@contacts.samples) })
+  }
 }
 
 // Unwinds a mating or mated card, as for an eject button, or calls a restart off. In any other
@@ -174,7 +233,7 @@ pub fn Slot.eject(edit self) uses tasks {
 
   claim before Handlers.run_action(_, _, _) { false }
   claim if start.state() is :mating | :mated {
-    @state() is :off | :locked and has_given_up(start.insertion, @latest_unwind)
+    @state() is :off | :locked and has_unwound(start.insertion, :abandoned, @latest_unwind)
   } else if start.state() is :restarting {
     identical(self, Slot { ..start, hold: :off }) and Handlers.run_undo never called
   } else {
@@ -197,10 +256,10 @@ pub fn Slot.clear(edit self) {
   claim if (old self).state() is :locked {
     @state() == if @contacts.is_vacant() { SlotState.empty } else { :off }
   } else {
-    @hold == old @hold
+    identical(@hold, old @hold)
   }
 
-  if @hold == :locked {
+  if @hold is some(:locked) {
     @hold = if @contacts.is_vacant() { none } else { :off }
   }
 }
@@ -214,7 +273,7 @@ pub fn Slot.close(take self) -> (SlotState, Unwind?) uses tasks {
   claim if start.state() is :mating {
     result.0 is :off | :locked
       and (result.0 is :locked) == Handlers.run_undo failed
-      and has_given_up(start.insertion, result.1)
+      and has_unwound(start.insertion, :abandoned, result.1)
   } else {
     result.0 == (if start.state() is :restarting { SlotState.off } else { start.state() })
       and result.1 == start.latest_unwind
@@ -288,12 +347,40 @@ spec fn Slot.is_pulled_at(self, stage: Stage, sample: Sample) -> Bool {
   @state() is :mating | :mated and @contacts.is_made(stage) and not sample.closed[Int(stage)]
 }
 
+// The card is still seated, and the wait counts from the first sample after the restart.
+spec fn Restart.matches_samples(self, contacts: Contacts) -> Bool {
+  (every stage: Stage { contacts.is_made(stage) })
+    and @earlier.size <= contacts.samples.size
+    and @since == contacts.samples.get(@earlier.size)?.time
+}
+
+spec fn Slot.is_called_off_by(self, sample: Sample) -> Bool {
+  @state() is :restarting and any stage: Stage { not sample.closed[Int(stage)] }
+}
+
+// The off time has passed from the first sample after the restart to this one, which may be it.
+spec fn Slot.is_due_at(self, sample: Sample) -> Bool {
+  contacts = @contacts.after(sample)
+  @hold is some(:restarting(restart))
+    and contacts.samples.get(restart.earlier.size) is some(first)
+    and contacts.now - first.time >= restart.off_time
+}
+
+// This sample mustn't start anything.
+spec fn Slot.is_held_for(self, sample: Sample) -> Bool {
+  match @state() {
+    :off | :locked => true
+    :restarting => @is_called_off_by(sample) or not @is_due_at(sample)
+    :empty | :mating | :mated => false
+  }
+}
+
 spec fn Slot.has_gone_wrong(self, sample: Sample) -> Bool {
   @insertion.has_had_trouble() or any stage: Stage { @is_pulled_at(stage, sample) }
 }
 
 spec fn Slot.must_unwind(self, sample: Sample) -> Bool {
-  @state() is not (:off | :locked)
+  not @is_held_for(sample)
     and (@has_gone_wrong(sample)
       or @contacts.after(sample).stalled_before(@stall_limit) is not none)
 }
@@ -306,10 +393,10 @@ spec fn undid_completed(start: Insertion) -> Bool {
   }
 }
 
-// The card has been unwound, and the report says that the controller gave up, and what failed.
-spec fn has_given_up(start: Insertion, report: Unwind?) -> Bool {
+// The card has been unwound, and the report has this cause, and says what failed.
+spec fn has_unwound(start: Insertion, cause: Cause, report: Unwind?) -> Bool {
   undid_completed(start)
     and report is some(unwind)
-    and unwind.cause is :abandoned
+    and unwind.cause == cause
     and reports_failed_undos([], unwind.failed_undos)
 }

@@ -245,6 +245,8 @@ spec fn has_true_cause(start: Plan, plan: Plan) -> Bool {
 internal spec fn Insertion.is_made(self, stage: Stage) -> Bool { @plan.is_made(stage) }
 internal spec fn Insertion.has_completed(self, stage: Stage) -> Bool { @plan.has_completed(stage) }
 
+internal spec fn Insertion.has_voltage(self) -> Bool { @plan.accepted_millivolts is not none }
+
 internal spec fn Insertion.began_with(self, handlers: Handlers) -> Bool {
   identical(@handlers, handlers)
 }
@@ -257,6 +259,7 @@ internal spec fn Insertion.follows(self, start: Insertion) -> Bool {
     and @failed_undos.is_empty() == Handlers.run_undo never failed
     and (@plan.is_stopped() or Handlers.run_undo never called)
     and @plan.is_stopped() == has_trouble(start.plan)
+    and (not @has_voltage() or start.has_voltage() or Handlers.read_voltage called)
 }
 
 // An action or the voltage has gone wrong since it was like this, or a cancel has held one back.
