@@ -1,8 +1,9 @@
 // This file is only here for its proofs. Its claims are about the handlers that are really called
 // over the whole life of an insertion, whatever the controller does and whichever handlers fail.
+// The last two follow a slot through any number of samples after a restart.
 import ./hotplug {
-  Event, Handlers, Outcome, Stage, all_actions_succeeded, all_undos_ran, is_next_action,
-  is_next_reversal, is_next_undo, pairs_are_reversed, reports_failed_undos,
+  Event, Handlers, Outcome, Sample, Slot, Stage, all_actions_succeeded, all_undos_ran,
+  is_next_action, is_next_reversal, is_next_undo, pairs_are_reversed, reports_failed_undos,
 }
 
 pub type Command = feed(Event) | unwind | stall(Stage)
@@ -151,6 +152,44 @@ pub fn whole_insertion(handlers: Handlers, commands: [Command]) -> Outcome {
   }
 
   insertion.finish()
+}
+
+// A card that's restarted gets no power for as long as the controller's own clock shows less than
+// the off time. Here it never comes right out, since the next to go in would be another card.
+pub fn poll_too_soon(edit slot: Slot, off_time: Duration, samples: [Sample]) {
+  proved require slot.state() is :mated | :off
+  proved require every sample in samples {
+    sample.closed.has(true) and sample.time - samples[0].time < off_time
+  }
+
+  claim Handlers.run_action never called
+
+  slot.restart(off_time)
+  for at, sample in samples {
+    invariant slot.state() is :off | :locked or slot.is_waiting(off_time, samples[..at])
+
+    prove slot.is_held_for(sample)
+    slot.poll(sample)
+  }
+}
+
+// Once an open contact or an eject has called a restart off, that card gets no power, however long
+// it stays in and however its contacts read.
+pub fn poll_after_calling_off(edit slot: Slot, pull: Sample?, samples: [Sample]) {
+  proved require slot.state() is :restarting
+  proved require if pull is some(sample) { sample.closed.has(false) and sample.closed.has(true) }
+  proved require every sample in samples { sample.closed.has(true) }
+
+  claim Handlers.run_action never called
+
+  prove if pull is some(sample) { slot.is_held_for(sample) }
+  if pull is some(sample) { slot.poll(sample) } else { slot.eject() }
+  for sample in samples {
+    invariant slot.state() is :off
+
+    prove slot.is_held_for(sample)
+    slot.poll(sample)
+  }
 }
 
 spec fn has_succeeded(stage: Stage) -> Bool { Handlers.run_stage(stage: stage) returned _ }

@@ -96,7 +96,9 @@ pub fn Slot.poll(edit self, sample: Sample) uses tasks {
   // Nor does one start while a restart is waiting, or in the sample that calls it off.
   claim before Handlers.run_action(_, _, _) { not start.is_held_for(sample) }
   claim if start.is_held_for(sample) {
-    Handlers.run_stage never called and Handlers.read_voltage never called
+    Handlers.run_stage never called
+      and Handlers.run_action never called
+      and Handlers.read_voltage never called
   }
 
   // A stage only starts if its contact, and every earlier one, is made as of this sample.
@@ -354,6 +356,15 @@ spec fn Restart.matches_samples(self, contacts: Contacts) -> Bool {
     and @since == contacts.samples.get(@earlier.size)?.time
 }
 
+// For proved.stet: a restart has this off time, which hasn't passed in the samples since.
+internal spec fn Slot.is_waiting(self, off_time: Duration, samples: [Sample]) -> Bool {
+  @hold is some(:restarting(restart)) and restart.off_time == off_time and match restart.since {
+    none => samples.is_empty()
+    some(since) =>
+      samples.size > 0 and samples[0].time <= since and @contacts.now - since < off_time
+  }
+}
+
 spec fn Slot.is_called_off_by(self, sample: Sample) -> Bool {
   @state() is :restarting and any stage: Stage { not sample.closed[Int(stage)] }
 }
@@ -367,7 +378,7 @@ spec fn Slot.is_due_at(self, sample: Sample) -> Bool {
 }
 
 // This sample mustn't start anything.
-spec fn Slot.is_held_for(self, sample: Sample) -> Bool {
+internal spec fn Slot.is_held_for(self, sample: Sample) -> Bool {
   match @state() {
     :off | :locked => true
     :restarting => @is_called_off_by(sample) or not @is_due_at(sample)
