@@ -1,5 +1,5 @@
 // A controller for one slot of a storage shelf, on pretend hardware. It polls a slot as cards come
-// and go, and then drives four insertions by hand.
+// and go, restarting one of them, and then drives four insertions by hand.
 import hotplug { Event, Fault, Handlers, Outcome, Sample, Slot, Stage, Tolerance }
 import runs
 
@@ -28,13 +28,18 @@ fn slot_handlers(card: Card) -> Handlers {
   handlers
 }
 
+const card_hangs_at = 100
+
 // The time of each poll in ms, and a digit for each contact, shield first, with 1 for closed.
 const readings: List<(Int, Text)> = [
-  // A card bounces on its way in, and is later pulled.
+  // A card bounces on its way in, is restarted, and is later pulled.
   (0, "11100"),
   (2, "11000"),
   (3, "11111"),
   (13, "11111"),
+  (card_hangs_at, "11111"),
+  (110, "11111"),
+  (310, "11111"),
   (500, "11100"),
   (510, "00000"),
   (520, "00000"),
@@ -55,10 +60,11 @@ fn watch_slot(card: Card) {
 
       earlier = slot.state()
       slot.poll(Sample { time: ms * 1ms, closed })
+      if ms == card_hangs_at { slot.restart(off_time: 200ms) }
       if slot.state() == earlier { continue }
 
       say("{slot.state().name} at {ms} ms")
-      if slot.state() is :off | :locked and slot.latest_unwind is some(unwind) {
+      if slot.state() is :off | :locked | :restarting and slot.latest_unwind is some(unwind) {
         say("unwound: {unwind.cause}")
         for failed in unwind.failed_undos { say("the slot may be unsafe: {failed}") }
       }

@@ -12,6 +12,15 @@ test "each card ends mated, or with everything switched off" {
       bus down
       supply off
       current limiter off
+      restarting at 100 ms
+      unwound: the controller restarted the card
+      current limiter on
+      supply on
+      bus up
+      mated at 310 ms
+      bus down
+      supply off
+      current limiter off
       off at 500 ms
       unwound: the signals contact broke
       empty at 520 ms
