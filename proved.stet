@@ -6,7 +6,7 @@ import ./hotplug {
   is_next_action, is_next_reversal, is_next_undo, pairs_are_reversed, reports_failed_undos,
 }
 
-pub type Command = feed(Event) | unwind | stall(Stage)
+pub type Command = feed(Event) | unwind | stall(Stage) | restart
 
 pub fn whole_insertion(handlers: Handlers, commands: [Command]) -> Outcome {
   // No stage starts until every earlier one has succeeded.
@@ -148,6 +148,7 @@ pub fn whole_insertion(handlers: Handlers, commands: [Command]) -> Outcome {
       :feed(event) => insertion.feed(event)
       :unwind => insertion.unwind()
       :stall(contact) => insertion.unwind_for(:stalled(contact))
+      :restart => insertion.unwind_for(:restarted)
     }
   }
 
