@@ -1,5 +1,5 @@
 # hotplug
-Sequences a hot-swappable card as it slides into a backplane. You register actions and undos for each mating stage (shield, ground, precharge, power, signals), and give a slot raw readings of the contacts. It debounces them, and each stage's actions run as its contact makes. If one fails, or the card stalls or is pulled, what was done is undone, newest first.
+Sequences a hot-swappable card as it slides into a backplane. You register actions and undos for each mating stage (shield, ground, precharge, power, signals), and give a slot raw readings of the contacts. It debounces them, and each stage's actions run as its contact makes. If one fails, or the card stalls or is pulled, what was done is undone, newest first. A card that's still seated can be restarted.
 
 ## Using it
 Add the package with `stet add PATH/TO/THIS/FOLDER shelf/hotplug`. Then write `may use tasks` below its entry in package.stet, since it runs each handler in a task of its own. It needs no other grant, as only your own handlers touch the hardware. It works in a native program or in JavaScript, but not in a library that's built for C or Wasm.
@@ -20,7 +20,11 @@ fn main() {
     var slot = Slot.open(handlers, debounce: 10ms, stall_limit: 1s)
     slot.poll(Sample { time: 0ms, closed: [true, true, true, true, true] })
     slot.poll(Sample { time: 10ms, closed: [true, true, true, true, true] })
-    slot.poll(Sample { time: 50ms, closed: [true, true, true, true, false] })  // The card is pulled.
+
+    slot.restart(off_time: 100ms)  // The card has hung, so cycle its power.
+    slot.poll(Sample { time: 20ms, closed: [true, true, true, true, true] })
+    slot.poll(Sample { time: 120ms, closed: [true, true, true, true, true] })  // It comes up again.
+    slot.poll(Sample { time: 150ms, closed: [true, true, true, true, false] })  // The card is pulled.
 
     (state, latest_unwind) = slot.close()
     Console.print(state.name)
@@ -31,24 +35,27 @@ fn main() {
   })
 }
 ```
-This prints `limiter on`, `supply on`, `supply off`, `limiter off`, `off` and `unwound: the signals contact broke`. demo/main.stet is a longer program, in which cards also bounce, stall and fail.
+This prints `limiter on`, `supply on`, `supply off` and `limiter off` twice over, and then `off` and `unwound: the signals contact broke`. demo/main.stet is a longer program, in which cards also bounce, stall and fail.
 
 ### A slot
 | Call | What it does |
 |-|-|
 | `Slot.open(handlers, debounce, stall_limit)` | Opens an empty slot, with the handlers as they are now. Either time may be zero. It can't be copied or dropped, so it has to be closed. |
-| `slot.poll(Sample { time, closed })` | Takes the time since any fixed start, and whether each contact reads closed, shield first. It deals with a pull, then the stages that are due, and then a stall. |
-| `slot.state()` | Returns `:empty`, `:mating`, `:mated`, `:off` or `:locked`. |
+| `slot.poll(Sample { time, closed })` | Takes the time since any fixed start, and whether each contact reads closed, shield first. It deals with a pull or a restart, then the stages that are due, and then a stall. |
+| `slot.state()` | Returns `:empty`, `:mating`, `:mated`, `:off`, `:locked` or `:restarting`. |
 | `slot.latest_unwind` | Holds the `cause` and the `failed_undos` of the latest unwind, or none. |
-| `slot.eject()` | Unwinds a mating or mated card, with the cause `the controller gave up on the card`. Otherwise it does nothing. |
+| `slot.restart(off_time)` | Unwinds a mated card, with the cause `the controller restarted the card`, and leaves the slot restarting. An off slot with all five contacts made is left restarting too, with no handler run. Otherwise it does nothing. The off time may be zero. |
+| `slot.eject()` | Unwinds a mating or mated card, with the cause `the controller gave up on the card`, or calls a restart off. Otherwise it does nothing. |
 | `slot.clear()` | Makes a locked slot empty if its card has come out, as below, and otherwise off. It runs no handler, and does nothing in any other state. |
-| `slot.close()` | Ejects a mating card, leaves a mated one on, and returns the final state and the latest unwind. |
+| `slot.close()` | Ejects a mating card, leaves a mated one on, calls a restart off, and returns the final state and the latest unwind. |
 
 - **A contact makes** once it has read closed in every sample since one that's at least the debounce time old. In an empty slot, that begins a card, so one that's already seated comes up.
 - **A made contact that reads open is a pull,** at once. If several do, the cause names the one nearest to signals.
 - **A mating card stalls,** and is unwound, if the stall limit has passed since one of its contacts last made, and the first contact that isn't made reads open. The cause is `:stalled(contact)`.
-- **After any unwind, the slot is off,** and starts nothing. It's empty again once all five contacts have read open for the debounce time. **If an undo or reversal failed, it's locked instead,** until you clear it.
-- **Use a clock that doesn't jump or wrap.** A time that's earlier than the latest so far counts as that latest time. So the slot's time stands still until your clock catches up, which holds up debouncing and stalls, though a pull still counts.
+- **After any unwind but a restart's, the slot is off,** and starts nothing unless you restart it. It's empty again once all five contacts have read open for the debounce time. **If an undo or reversal failed, it's locked instead,** even in a restart, until you clear it.
+- **A restarting slot waits for the off time,** which counts from the first sample after the restart. So take that sample's time after `restart` has returned. At the first sample at which it has passed, the card comes up as a new insertion, with its voltage read afresh. Each restart gives it one try.
+- **A contact that reads open calls a restart off,** even in the sample at which it's due, and so does ejecting or closing. No handler runs, the latest unwind stays as it was, and the slot is off.
+- **Use a clock that doesn't jump or wrap.** A time that's earlier than the latest so far counts as that latest time. So the slot's time stands still until your clock catches up, which holds up debouncing, stalls and restarts, though a pull still counts. A jump forward counts as time that has passed, so it cuts an off time short.
 - **Keep polling.** A pull or a stall is only seen in a sample, and a pull doesn't interrupt a poll that's still running actions.
 
 ### Handlers
@@ -64,7 +71,7 @@ Actions, undos, reversals and the reader may use ports, wait, and `fail Fault { 
 - **Use a pair for anything that you switch on,** since a stage that stops halfway doesn't run the undos from `on_undo`.
 - **An action that fails or panics isn't reversed.** So switch on in one action and check the result in the next, as the demo does. Otherwise the action has to put back its own work, which a value with a `cleanup` does even after a panic.
 - **After a cancel or a deadline, no action starts and the voltage isn't read.** Where one is due, the card is unwound instead, with the cause `the controller gave up on the card`. That's all that a cancel does, so a mated card stays on, and a stage with no action left to start still completes. An action that fails because it was interrupted is still the cause.
-- **`poll`, `eject`, `close`, `feed`, `unwind` and `finish` may wait,** even if no handler does. So other tasks can run between two handlers.
+- **`poll`, `restart`, `eject`, `close`, `feed`, `unwind` and `finish` may wait,** even if no handler does. So other tasks can run between two handlers.
 - **A panic in the controller's own code loses the slot or the insertion,** and runs no undos. So does a handler's panic inside a method that edits a shared value, which ends the process.
 
 ### An insertion by hand
@@ -84,15 +91,17 @@ Each card in a slot is an insertion. If your hardware already gives clean events
 - **A pull is only seen when it's fed.** It doesn't interrupt a call of `feed` that's still running actions. When you poll, feed the open contacts before the made ones, or a stage could start on a contact that has just broken.
 
 ## What's proved
-These hold for any events, any failures and any number of handlers, as long as no handler hangs, ends the process or calls back into this package. slot.stet and contacts.stet have the rules for a slot, and proved.stet has those for a whole insertion.
+These hold for any events, any failures and any number of handlers, as long as no handler hangs, ends the process or calls back into this package. slot.stet and contacts.stet have the rules for a slot, and proved.stet has those for a whole insertion, and for the samples that follow a restart.
 
 For a slot, with any samples:
 - Any undo or reversal that fails locks the slot, and nothing else does. It then starts no action, and stays locked, until it's cleared.
 - A stage starts, or the voltage is read, only when its contact and every earlier one has read closed for the debounce time, and still does. An earlier time counts as the latest so far.
-- If a card's made contact reads open, that sample starts no stage, undoes every stage that had completed, and names the broken contact nearest to signals.
-- A sample unwinds a card for a pull, a failure, a bad voltage, a handler that a cancel holds back or a stall, and for nothing else. A stall is as described above, and is named as the cause if nothing else went wrong. Otherwise a card is mating once any contact has made, and mated once all five have.
+- If a mating or mated card's made contact reads open, that sample starts no stage, undoes every stage that had completed, and names the broken contact nearest to signals.
+- A sample unwinds a card for a pull, a failure, a bad voltage, a handler that a cancel holds back or a stall, and for nothing else. A stall is as described above, and is named as the cause if nothing else went wrong. Otherwise, unless the slot is off, locked or waiting to restart, a card is mating once any contact has made, and mated once all five have.
 - An off slot starts no action, and is empty just when all five contacts have read open for the debounce time.
-- Ejecting, clearing and closing do what the table says, and start no action.
+- Restarting, ejecting, clearing and closing do what the table says, and start no action.
+- A restarting slot starts no action until the off time has passed, going by the samples' times, since the first sample after the restart. Nothing changes that off time. At the first sample at which it has passed, the card gets its one try, and it's only mated if every stage has run and the voltage has been read again.
+- An open contact, an eject or a close calls a restart off, and runs no action or undo. No action then starts until the slot has been empty, or is restarted again.
 - The latest unwind has each undo or reversal that failed in it, and no other, and only another unwind changes it.
 
 For an insertion, whether you drive it or a slot does:
@@ -122,6 +131,6 @@ The compiler refuses a program that drops an insertion or a slot, or ends one tw
 - That a slot reports the insertion's own cause after a failure, a bad voltage or a cancel.
 - The wording of a cause and of a failed undo.
 
-The tests also compare each handler call, status and outcome with a plain model of the rules, over generated handlers, pairs, events, ejects, failures, panics, cancels and deadlines. A slot is compared with a model that keeps every sample, over generated readings, times, failures, cancels, ejects and clears.
+The tests also compare each handler call, status and outcome with a plain model of the rules, over generated handlers, pairs, events, ejects, failures, panics, cancels and deadlines. A slot is compared with a model that keeps every sample, over generated readings, times, failures, cancels, restarts, ejects and clears.
 
 Polling a mated card is tested to allocate nothing. That a slot doesn't grow with each card was measured by hand. A program took 1.3 MB for a thousand cards, and the same for ten million.
