@@ -91,18 +91,24 @@ Each card in a slot is an insertion. If your hardware already gives clean events
 - **A pull is only seen when it's fed.** It doesn't interrupt a call of `feed` that's still running actions. When you poll, feed the open contacts before the made ones, or a stage could start on a contact that has just broken.
 
 ## What's proved
-These hold for any events, any failures and any number of handlers, as long as no handler hangs, ends the process or calls back into this package. slot.stet and contacts.stet have the rules for a slot, and proved.stet has those for a whole insertion, and for the samples that follow a restart.
+These hold for any events, any failures and any number of handlers, as long as no handler hangs, ends the process or calls back into this package.
+
+**They also assume that nothing stops your controller in the middle of a call.** If something does, the remaining undos don't run, and the card may be left on. A plain cancel or deadline doesn't stop it, but a `cpu` or `stop_after_cancel` limit on its task can. So can an exception from the host's code, in a JavaScript library. REVIEWS.md has an example of each.
+
+slot.stet and contacts.stet have the rules for a slot, and proved.stet has those for a whole insertion, and for the samples that follow a restart.
 
 For a slot, with any samples:
 - Any undo or reversal that fails locks the slot, and nothing else does. It then starts no action, and stays locked, until it's cleared.
-- A stage starts, or the voltage is read, only when its contact and every earlier one has read closed for the debounce time, and still does. An earlier time counts as the latest so far.
+- A stage starts, or the voltage is read, only when its contact and every earlier one has read closed for the debounce time, and still does. That goes by the latest sample, and by the samples' times.
 - If a mating or mated card's made contact reads open, that sample starts no stage, undoes every stage that had completed, and names the broken contact nearest to signals.
-- A sample unwinds a card for a pull, a failure, a bad voltage, a handler that a cancel holds back or a stall, and for nothing else. A stall is as described above, and is named as the cause if nothing else went wrong. Otherwise, unless the slot is off, locked or waiting to restart, a card is mating once any contact has made, and mated once all five have.
+- A sample unwinds a card if it's pulled, it stalls, an action or the reader fails, the voltage is bad, or a cancel keeps an action or the reader from starting. It does so for nothing else. A stall is named as the cause if nothing else went wrong.
+- Unless the slot is off, locked or restarting, a card is mating once any contact has made, and mated once all five have.
 - An off slot starts no action, and is empty just when all five contacts have read open for the debounce time.
-- Restarting, ejecting, clearing and closing do what the table says, and start no action.
-- A restarting slot starts no action until the off time has passed, going by the samples' times, since the first sample after the restart. Nothing changes that off time. At the first sample at which it has passed, the card gets its one try, and it's only mated if every stage has run and the voltage has been read again.
-- An open contact, an eject or a close calls a restart off, and runs no action or undo. No action then starts until the slot has been empty, or is restarted again.
-- The latest unwind has each undo or reversal that failed in it, and no other, and only another unwind changes it.
+- Restarting, ejecting, clearing and closing do what the table under "A slot" says, and start no action.
+- A restarting slot starts no action until its off time has passed, counted from the first sample after the restart. Nothing changes that off time while the slot waits.
+- At the first sample at which the off time has passed, the card gets its one try. It's only mated if every stage has run and the voltage has been read again.
+- An open contact, an eject or a close calls a restart off, and runs no action or undo. No action then starts until the slot has been empty, or is restarted again. Either of those may power the card before the old off time is up.
+- The latest unwind lists just the undos and reversals that failed during it. Only another unwind changes it.
 
 For an insertion, whether you drive it or a slot does:
 - `on`, `on_undo` and `on_pair` add their handlers to the end of their own stage, and change nothing else. A reversal is tied to the action that it came with. An insertion keeps the handlers that it began with.
@@ -111,10 +117,11 @@ For an insertion, whether you drive it or a slot does:
 - The voltage is read at most once, after precharge has completed and the power contact has made. No power or signals action starts unless that reading was within the registered tolerance.
 - An unwind runs every undo of the stages that completed, once each, even if some fail. The newest stage goes first, and a stage's undos run last to first. An undo from `on_undo` never runs for a stage that didn't complete.
 - When a card is unwound, every paired action that succeeded has had its reversal run once, newest first, and no other has. A stage that stops halfway has its reversals run before any earlier stage is undone.
-- No method that edits an insertion forgets a completed stage, counts one as completed or undone without running it, or revives an unwound card.
+- An insertion never forgets a completed stage, counts one as completed or undone without running it, or revives an unwound card.
 - An insertion finishes with every action having succeeded or with every completed stage undone, and its outcome says which.
-- A pull, a failure or a bad voltage unwinds the card before `feed` returns. So does an action or a reading that's held back for a cancel, and no action starts after that. Otherwise `feed` doesn't unwind it, runs every stage whose own and earlier contacts are made, and leaves it mated once all five have completed.
-- The reported cause is the first thing that went wrong, with the right stage, fault or reading.
+- A pull, a failure or a bad voltage unwinds the card before `feed` returns. So does a cancel that keeps an action or the reader from starting. No action starts after that.
+- Otherwise `feed` runs every stage whose own and earlier contacts are made, and unwinds nothing. The card is mated once all five have completed.
+- The cause that `finish` returns is the first thing that went wrong, with the right stage, fault or reading. That a slot passes it on after a failure, a bad voltage or a cancel is only tested.
 - Every undo or reversal that failed is reported with its stage and fault, and no other is.
 
 The compiler refuses a program that drops an insertion or a slot, or ends one twice, and test/misuse.sh checks that it does. It also refuses a new function in hotplug.stet that ends an insertion other than through `finish`, since the plan inside one has to be finished too. test/one_ending.sh checks that, and fails if anything else in hotplug.stet or plan.stet takes an insertion or a plan apart.
@@ -128,7 +135,6 @@ The compiler refuses a program that drops an insertion or a slot, or ends one tw
 - That the failed undos are listed in the order that they ran, with one entry for each, even if two are alike.
 - That undos and reversals can wait after a cancel or a deadline, for the 5 seconds that NOTES.md gives them, and that the rest still run after that.
 - That insertions or slots don't affect each other, whether they share their handlers or run in tasks at the same time.
-- That a slot reports the insertion's own cause after a failure, a bad voltage or a cancel.
 - The wording of a cause and of a failed undo.
 
 The tests also compare each handler call, status and outcome with a plain model of the rules, over generated handlers, pairs, events, ejects, failures, panics, cancels and deadlines. A slot is compared with a model that keeps every sample, over generated readings, times, failures, cancels, restarts, ejects and clears.
