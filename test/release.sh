@@ -44,3 +44,46 @@ expect_releases "$cycle" "$cycle" 'off' 'unwound: the signals contact broke'
 
 readme_example | grep -vF 'slot.restart(' > src/main.stet
 expect_releases "$cycle" 'off' 'unwound: the signals contact broke'
+
+# A release only proves what its program reaches, so this one reaches everything.
+cat > src/main.stet <<'END'
+import runs
+import shelf/hotplug { Fault, Handlers, Sample, Slot, Stage, Tolerance }
+
+fn main() {
+  runs.keeping(() => {
+    tolerance = Tolerance { target_millivolts: 12_000, margin_millivolts: 600 }
+    var handlers = Handlers.new(tolerance, () => 11_900)
+    handlers.on_pair(:power, () => Console.print("supply on"), () => Console.print("supply off"))
+    handlers.on(:signals, () => {})
+    handlers.on_undo(:signals, () => fail Fault { reason: "stuck" })
+
+    var slot = Slot.open(handlers, debounce: 0ms, stall_limit: 1s)
+    slot.poll(Sample { time: 0ms, closed: [true; 5] })
+    slot.eject()
+    Console.print(slot.state().name)
+    if slot.latest_unwind is some(unwind) { Console.print("{unwind.cause}") }
+    slot.clear()
+    slot.restart(off_time: 0ms)
+    Console.print(slot.state().name)
+    Console.print(slot.close().0.name)
+
+    var insertion = handlers.begin()
+    for stage in Stage.all { insertion.feed(:made(stage)) }
+    Console.print(insertion.status().name)
+    insertion.unwind()
+    if insertion.finish() is :unwound(_, [failed]) { Console.print("{failed}") }
+  })
+}
+END
+
+for call in $(sed -n 's/^| `\([A-Za-z_.]*\).*/\1/p' "$package/README.md"); do
+  grep -qw "$call" src/main.stet || { echo "add $call, from README.md, to this script"; exit 1; }
+done
+
+# A proof that needs a release's longer search may be lost in a program that's a little different.
+quietly stet prove
+if grep 'longer search' "$scratch/log"; then exit 1; fi
+
+expect_releases 'supply on' 'supply off' 'locked' 'the controller gave up on the card' \
+  'restarting' 'off' 'supply on' 'mated' 'supply off' 'a signals undo failed: stuck'
