@@ -194,6 +194,18 @@ pub fn Slot.poll(edit self, sample: Sample) uses tasks {
     }
   }
 
+  // An importer's release proves a slot's own claims again, and needs to take them one at a time.
+  proof {
+    prove @insertion.began_with(@handlers)
+    prove @insertion.status() is not :unwound
+    prove every stage: Stage {
+      @insertion.is_made(stage) == (@hold is none and @contacts.is_made(stage))
+    }
+
+    prove @hold is none or not @insertion.has_voltage()
+    prove if @hold is some(:restarting(restart)) { restart.matches_samples(@contacts) }
+  }
+
   if @hold is some(:off) and @contacts.is_vacant() { @hold = none }
 }
 
