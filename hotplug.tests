@@ -55,6 +55,11 @@ pub fn work(job: Str) fails Fault {
   if not succeeded { fail Fault { reason: job } }
 }
 
+// A job that's only done if its wait runs in full, and that returns normally either way.
+pub fn work_after(time: Duration, job: Str) fails Fault {
+  if tasks.sleep(time) is :woke { work(job) }
+}
+
 // Handlers with one action and one undo for each stage.
 fn shelf_handlers() -> Handlers {
   var handlers = Handlers.new(twelve_volts, () => {
@@ -365,7 +370,7 @@ test "a report reads as a sentence" {
 }
 
 // A job that has to wait for the hardware, and fails if that wait is interrupted.
-fn slow_work(job: Str, time: Duration = 10ms) {
+pub fn slow_work(job: Str, time: Duration = 10ms) fails plan.Fault {
   if tasks.sleep(time) is not :woke { fail Fault { reason: "interrupted" } }
   work(job)
 }
@@ -398,9 +403,9 @@ fn hanging_handlers(undo_time: Duration) -> Handlers {
   handlers
 }
 
-type Interruption = deadline | cancel
+pub type Interruption = deadline | cancel
 
-fn interrupt_after<R>(time: Duration, interruption: Interruption, task: fn() -> R) -> R {
+pub fn interrupt_after<R>(time: Duration, interruption: Interruption, task: fn() -> R) -> R {
   match interruption {
     :deadline => tasks.limit_waits(time, task)
     :cancel => tasks.cancel_when(task, () => { _ = tasks.sleep(time) })

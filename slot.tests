@@ -4,7 +4,8 @@ import sim
 import tasks
 import ./contacts { closed_where, sample }
 import ./hotplug {
-  Extra, FakeShelf, Fault, Model, Shelf, handlers_with, twelve_volts, work, work_or_report,
+  Action, Extra, FakeShelf, Fault, Interruption, Model, Shelf, handlers_with, interrupt_after,
+  slow_work, twelve_volts, work, work_after, work_or_report,
 }
 
 with Shelf = FakeShelf.new(millivolts: 11_900)
@@ -492,6 +493,76 @@ test "a cancel doesn't hold up a restart's unwind, but it uses up the one try" {
   })
 
   expect closed == (:off, unwound_by(:abandoned))
+}
+
+// The same pairs as above, with other reversals.
+fn handlers_reversed_by(
+  take bus_down: Action,
+  take supply_off: Action,
+  take limiter_off: Action,
+) -> Handlers {
+  var handlers = Handlers.new(twelve_volts, () => {
+    work("read")
+    Shelf.voltage()
+  })
+
+  handlers.on_pair(:precharge, () => work("limiter on"), limiter_off)
+  handlers.on_pair(:power, () => work("supply on"), supply_off)
+  handlers.on_pair(:signals, () => work("bus up"), bus_down)
+  handlers
+}
+
+fn slow_to_reverse(time: Duration) -> Handlers {
+  handlers_reversed_by(
+    () => work_after(time, "bus down"),
+    () => work_after(time, "supply off"),
+    () => work_after(time, "limiter off"),
+  )
+}
+
+// Runs a controller that's interrupted after 50 ms, and is to be stopped 100 ms after that.
+fn under_stop_limit(controller: concurrent fn()) {
+  sim.set_max_delay(0ms)
+  limits = tasks.Limits { stop_after_cancel: 100ms }
+  interrupt_after(50ms, each(Interruption.all), () => {
+    tasks.isolated(limits: limits, controller) catch tasks.StopReport { reason: :canceled, .. } {}
+  })
+}
+
+type Ending = eject | pull | restart
+
+test "a limit that stops the controller doesn't end an eject, a pull or a restart partway" {
+  ending = each(Ending.all)
+  under_stop_limit(() => runs.keeping(() => {
+    var slot = Slot.open(slow_to_reverse(200ms), debounce: 0ms, stall_limit: 1s)
+    slot.poll(sample("0:11111"))
+    _ = tasks.sleep(1h)
+    match ending {
+      :eject => slot.eject()
+      :pull => slot.poll(sample("60:11110"))
+      :restart => slot.restart(0ms)
+    }
+
+    _ = slot.close()
+  }))
+
+  expect Shelf.take_jobs() == "{comes_up}, {goes_down}"
+}
+
+test "nor does it end the unwind of a stage that was interrupted" {
+  under_stop_limit(() => runs.keeping(() => {
+    var handlers = slow_to_reverse(200ms)
+    handlers.on(:signals, () => {
+      work("wait for link")
+      slow_work("link", 1h)
+    })
+
+    var slot = Slot.open(handlers, debounce: 0ms, stall_limit: 1s)
+    slot.poll(sample("0:11111"))
+    _ = slot.close()
+  }))
+
+  expect Shelf.take_jobs() == "{comes_up}, wait for link, {goes_down}"
 }
 
 test "a thousand good cards, with up to 5 ms of bounce, each come up and go down once" {
