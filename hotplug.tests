@@ -963,6 +963,53 @@ test "an interruption at each job or event, of a card that's pulled, agrees with
   })
 }
 
+// Handlers that all wait before they do their jobs. Each stage begins with a pair.
+fn waiting_handlers(extras: [Extra]) -> Handlers {
+  var handlers = Handlers.new(twelve_volts, () => 12_000)
+  for at, extra in Stage.all.map(Extra.pair) + extras {
+    match extra {
+      :action(stage) => handlers.on(stage, () => slow_work("extra {at}"))
+      :undo(stage) => handlers.on_undo(stage, () => work_after(10ms, "undo extra {at}"))
+      :pair(stage) => handlers.on_pair(
+        stage,
+        () => slow_work("extra {at}"),
+        () => work_after(10ms, "undo extra {at}"),
+      )
+    }
+  }
+
+  handlers
+}
+
+type Millis = Int where 0 <= it <= 200
+
+test "any unwind that begins runs to its end, whenever a limit is to stop the controller" (
+  extras: List<Extra>,
+  broken: Position?,
+  is_pulled: Bool,
+  interruption: Interruption,
+  interrupted_at: Millis,
+  stopped_after: Position,
+) {
+  sim.set_max_delay(0ms)
+  if broken is some(at) { Shelf.break_job("extra {at}") }
+  [unlimited, limited] = [forever, stopped_after * 1ms].map(stop_after_cancel => {
+    interrupt_after(interrupted_at * 1ms, interruption, () => {
+      tasks.isolated(limits: tasks.Limits { stop_after_cancel }, () => runs.keeping(() => {
+        var insertion = waiting_handlers(extras).begin()
+        for stage in Stage.all { insertion.feed(:made(stage)) }
+        if is_pulled { insertion.feed(:broke(:signals)) } else { insertion.unwind() }
+        _ = insertion.finish()
+      })) catch tasks.StopReport { reason: :canceled, .. } {}
+    })
+
+    Shelf.take_jobs()
+  }) else panic("there are two runs")
+
+  // The limit either changes nothing, or stops the controller before its first undo.
+  expect limited == unlimited or (unlimited.starts_with(limited) and not limited.contains("undo"))
+}
+
 test "no action starts after a cancel, whichever order the tasks run in" {
   turns = each(0..12)
   _ = simulate(only: [], () => runs.keeping(() => {
