@@ -18,6 +18,7 @@ None.
 12. A restart never powers a card before its off time has passed.
 13. A restart that has been called off never powers a card.
 14. A program that uses the package as README.md says can be released.
+15. A cancel or a deadline never ends an unwind partway, however many slots there are.
 
 Each card in a slot is an insertion, and so is each try that a restart gives it. So rules 1 to 8 hold for each.
 

@@ -71,6 +71,7 @@ Actions, undos, reversals and the reader may use ports, wait, and `fail Fault { 
 - **Use a pair for anything that you switch on,** since a stage that stops halfway doesn't run the undos from `on_undo`.
 - **An action that fails or panics isn't reversed.** So switch on in one action and check the result in the next, as the demo does. Otherwise the action has to put back its own work, which a value with a `cleanup` does even after a panic.
 - **After a cancel or a deadline, no action starts and the voltage isn't read.** Where one is due, the card is unwound instead, with the cause `the controller gave up on the card`. That's all that a cancel does, so a mated card stays on, and a stage with no action left to start still completes. An action that fails because it was interrupted is still the cause.
+- **A `stop_after_cancel` limit on your controller doesn't end an unwind that has begun.** It may still stop the controller before one, which leaves the card as it was, or after one, which loses the report and any lock. So make the limit long enough for an interrupted action to return, and for your controller to eject its cards.
 - **`poll`, `restart`, `eject`, `close`, `feed`, `unwind` and `finish` may wait,** even if no handler does. So other tasks can run between two handlers.
 - **A panic in the controller's own code loses the slot or the insertion,** and runs no undos. So does a handler's panic inside a method that edits a shared value, which ends the process.
 
@@ -93,7 +94,7 @@ Each card in a slot is an insertion. If your hardware already gives clean events
 ## What's proved
 These hold for any events, any failures and any number of handlers, as long as no handler hangs, ends the process or calls back into this package.
 
-**They also assume that nothing stops your controller in the middle of a call.** If something does, the remaining undos don't run, and the card may be left on. A plain cancel or deadline doesn't stop it, but a `cpu` or `stop_after_cancel` limit on its task can. So can an exception from the host's code, in a JavaScript library. REVIEWS.md has an example of each.
+**They also assume that nothing stops your controller in the middle of a call.** If something does, the remaining undos don't run, and the card may be left on. A plain cancel or deadline doesn't stop it. A `cpu` limit on its task can, and so can an exception from the host's code, in a JavaScript library. A `stop_after_cancel` limit can stop it before an unwind or after one.
 
 slot.stet and contacts.stet have the rules for a slot, and proved.stet has those for a whole insertion, and for the samples that follow a restart.
 
@@ -134,6 +135,7 @@ The compiler refuses a program that drops an insertion or a slot, or ends one tw
 - That a handler that panics counts as one that failed.
 - That the failed undos are listed in the order that they ran, with one entry for each, even if two are alike.
 - That undos and reversals can wait after a cancel or a deadline, for the 5 seconds that NOTES.md gives them, and that the rest still run after that.
+- That a `stop_after_cancel` limit doesn't end an unwind partway.
 - That insertions or slots don't affect each other, whether they share their handlers or run in tasks at the same time.
 - The wording of a cause and of a failed undo.
 

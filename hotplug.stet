@@ -17,7 +17,7 @@ claim never uses Handler.run except [Handlers.run_action, Handlers.read_voltage]
 claim never uses Handler.run_as_cleanup except [Handlers.run_undo]
 claim never uses Handlers.run_action except [Handlers.run_stage]
 claim never uses Handlers.run_undo except [Handlers.undo_stage, Handlers.reverse_actions]
-claim never uses Handlers.reverse_actions except [Handlers.run_stage]
+claim never uses Handlers.reverse_actions except [advance]
 claim never uses Handlers.run_stage except [Insertion.feed, Insertion.unwind_for]
 claim never uses Handlers.undo_stage except [Insertion.feed, Insertion.unwind_for]
 claim never uses Handlers.read_voltage except [Insertion.feed, Insertion.unwind_for]
@@ -109,43 +109,27 @@ pub fn Handlers.on_pair(edit self, stage: Stage, take action: Action, take rever
   @stages[Int(stage)].undos.push(Undo { handler: Handler(reversal), reverses: at })
 }
 
-// A stage that stops halfway has its pairs reversed before this fails.
-fn Handlers.run_stage(self, stage: Stage, edit failed_undos: List<FailedUndo>)
-    fails Fault | Canceled {
+// Counts the actions that succeed, so that they can be reversed if the stage stops halfway.
+fn Handlers.run_stage(self, stage: Stage, edit succeeded: Size) fails Fault | Canceled {
   // Its actions start in order, once each, and none starts after one has failed.
-  claim before Handlers.run_action(_, of, at) {
-    of == stage and is_next_action(stage, at) and Handlers.run_undo never called
-  }
+  claim before Handlers.run_action(_, of, at) { of == stage and is_next_action(stage, at) }
 
   // It succeeds only if they all did, and otherwise fails just as the one that didn't.
   claim fails == Handlers.run_action failed
   claim if succeeds { all_actions_succeeded(self, stage) }
   claim every Handlers.run_action failed failure { fails failure }
-
-  // No other stage's action or undo is run.
-  claim leaves_other_stages(stage)
-
-  // If it fails, the pairs that succeeded are reversed, and nothing else is ever undone here.
-  claim before Handlers.run_undo(_, of, at) {
-    of == stage and is_next_reversal(self, stage, at) and leaves_other_stages(stage)
+  claim if fails {
+    Handlers.run_action(stage: stage) failed and first_succeeded(stage, succeeded)
   }
 
-  claim if succeeds {
-    Handlers.run_undo never called and failed_undos == old failed_undos
-  }
-
-  claim if fails { pairs_are_reversed(self, stage) }
-  claim reports_failed_undos(old failed_undos, failed_undos)
+  // No other stage's action is run, and no undo.
+  claim leaves_other_stages(stage) and Handlers.run_undo never called
 
   for at in 0..@stages[Int(stage)].actions.size {
-    invariant every action: Size {
-      (Handlers.run_action(_, stage, action) returned _) == (action < at)
-    }
+    invariant first_succeeded(stage, at)
 
-    @run_action(stage, at) catch failure {
-      failed_undos.append(@reverse_actions(stage, succeeded: at))
-      fail failure
-    }
+    succeeded = at
+    @run_action(stage, at)
   }
 }
 
@@ -184,6 +168,7 @@ fn Handlers.reverse_actions(self, stage: Stage, succeeded: Size) -> List<FailedU
       and at < @undos(stage).size
       and @undos(stage)[at].reverses_one_of(succeeded)
       and has_reversed_from(self, stage, succeeded, at + 1)
+      and leaves_other_stages(stage)
   }
 
   claim has_reversed_from(self, stage, succeeded, 0)
@@ -264,13 +249,17 @@ pub fn Insertion.feed(edit self, event: Event) uses tasks {
       == (event == :made(stage) or (start.is_made(stage) and event != :broke(stage)))
   }
 
-  claim before Handlers.run_stage(_, stage) { event == :made(stage) or start.is_made(stage) }
-  claim before Handlers.read_voltage(_) { event == :made(:power) or start.is_made(:power) }
+  claim before Handlers.run_stage(_, stage) { has_made_up_to(stage, start, event) }
+  claim before Handlers.run_action(_, stage, _) { has_made_up_to(stage, start, event) }
+  claim before Handlers.read_voltage(_) { has_made_up_to(:power, start, event) }
 
   // A pull or a failure unwinds the card before this returns, and nothing else does.
   claim (@status() is :unwound) == (is_pull or has_trouble(start))
   claim if is_pull or start.is_stopped() { Handlers.run_stage never called }
-  claim before Handlers.run_action(_, _, _) { not is_pull }
+  claim before Handlers.run_action(_, _, _) {
+    not is_pull and not start.is_stopped() and Handlers.run_undo never called
+  }
+
   claim if @status() is :unwound {
     every stage: Stage { is_undone(start, stage) == has_completed(start, stage) }
   }
@@ -293,6 +282,10 @@ pub fn Insertion.feed(edit self, event: Event) uses tasks {
   claim (@status() is :mated)
     == (@status() is not :unwound and every stage: Stage { has_completed(start, stage) })
 
+  // A slot's proofs build on these.
+  claim if not is_pull and not start.is_stopped() { @follows(old self) }
+  claim @keeps_report(old self)
+
   @plan.observe(event)
   advance(@handlers, edit @plan, edit @failed_undos)
 }
@@ -312,6 +305,7 @@ pub fn Insertion.unwind(edit self) uses tasks {
 internal fn Insertion.unwind_for(edit self, cause: Cause) uses tasks {
   claim @status() is :unwound and Handlers.run_stage never called
   claim before Handlers.run_action(_, _, _) { false }
+  claim @keeps_report(old self)
   claim @plan.cause == ((old @plan).cause else cause)
   claim every stage: Stage {
     is_undone(old @plan, stage) == (old @plan).has_completed(stage)
@@ -332,6 +326,9 @@ pub fn Insertion.finish(take self) -> Outcome uses tasks {
   if plan.finish() is some(cause) { :unwound(cause, failed_undos) } else { :mated }
 }
 
+// A stage that stopped before it completed, and how many of its actions had succeeded.
+data Halfway { stage: Stage, succeeded: Size }
+
 // Takes the planned steps until there's nothing to do but wait.
 fn advance(handlers: Handlers, edit plan: Plan, edit failed_undos: List<FailedUndo>) {
   // proved.stet builds the rules for a whole insertion from these.
@@ -339,11 +336,12 @@ fn advance(handlers: Handlers, edit plan: Plan, edit failed_undos: List<FailedUn
 
   claim before Handlers.run_stage(_, stage) { may_run(start, stage) }
   claim before Handlers.undo_stage(_, stage) { may_undo(start, stage) }
+  claim before Handlers.run_action(_, stage, at) { may_act(handlers, start, stage, at) }
   claim before Handlers.read_voltage(_) { may_read(start) }
   claim matches_calls(start, plan) and plan.next_step() == :wait
   claim stages_match_actions(handlers) and stages_match_undos(handlers)
   claim reports_failed_undos(old failed_undos, failed_undos) and has_true_cause(start, plan)
-  claim plan.is_stopped() or failed_undos == old failed_undos
+  claim Handlers.run_stage failed or Handlers.undo_stage called or failed_undos == old failed_undos
 
   // A slot locks if this list isn't empty.
   claim if (old failed_undos).is_empty() {
@@ -355,14 +353,37 @@ fn advance(handlers: Handlers, edit plan: Plan, edit failed_undos: List<FailedUn
     }
   }
 
+  halfway = run_stages(handlers, edit plan)
+  if not plan.is_stopped() { return }
+
+  // A task's `stop_after_cancel` limit can stop it between two cleanups, so an unwind is just one.
+  as_cleanup(() => {
+    if halfway is some(Halfway { stage, succeeded }) {
+      failed_undos.append(handlers.reverse_actions(stage, succeeded))
+    }
+
+    undo_stages(handlers, edit plan, edit failed_undos)
+  })
+}
+
+// Runs the stages that are due, and returns the one that stopped halfway, if any did.
+fn run_stages(handlers: Handlers, edit plan: Plan) -> Halfway? {
+  spec start = old plan
+
+  claim before Handlers.run_stage(_, stage) { may_run(start, stage) }
+  claim before Handlers.run_action(_, stage, at) { may_act(handlers, start, stage, at) }
+  claim before Handlers.read_voltage(_) { may_read(start) }
+  claim matches_calls(start, plan) and (plan.is_stopped() or plan.next_step() == :wait)
+  claim stages_match_actions(handlers) and has_true_cause(start, plan)
+  claim matches_halfway(plan, result)
+
   loop {
-    invariant matches_calls(start, plan)
-    invariant stages_match_actions(handlers) and stages_match_undos(handlers)
-    invariant plan.is_stopped() or Handlers.run_undo never called
+    invariant matches_calls(start, plan) and stages_match_actions(handlers)
+    invariant Handlers.run_stage never failed
     decreases plan.steps_left()
 
     match plan.next_step() {
-      :wait => return
+      :wait | :undo(_) => return none
       :read_voltage => {
         plan.check_voltage(handlers.read_voltage()) catch failure {
           match failure {
@@ -372,21 +393,38 @@ fn advance(handlers: Handlers, edit plan: Plan, edit failed_undos: List<FailedUn
         }
       }
       :run(stage) => {
-        handlers.run_stage(stage, edit failed_undos) catch failure {
+        var succeeded: Size = 0
+        handlers.run_stage(stage, edit succeeded) catch failure {
           match failure {
             Fault(fault) => plan.stop(:action_failed(stage, fault))
             Canceled(_) => plan.stop(:abandoned)
           }
 
-          continue
+          return Halfway { stage, succeeded }
         }
 
         plan.complete(stage)
       }
-      :undo(stage) => {
-        failed_undos.append(handlers.undo_stage(stage))
-        plan.mark_undone(stage)
-      }
     }
+  }
+}
+
+fn undo_stages(handlers: Handlers, edit plan: Plan, edit failed_undos: List<FailedUndo>) {
+  proved require plan.is_stopped()
+
+  spec start = old plan
+
+  claim before Handlers.undo_stage(_, stage) { may_undo(start, stage) }
+  claim before Handlers.run_undo(_, stage, at) { may_run_undo(handlers, start, stage, at) }
+  claim matches_calls(start, plan) and plan.next_step() == :wait and plan.cause == start.cause
+  claim stages_match_undos(handlers) and reports_failed_undos(old failed_undos, failed_undos)
+  claim Handlers.undo_stage called or failed_undos == old failed_undos
+
+  while plan.next_step() is :undo(stage) {
+    invariant matches_calls(start, plan) and stages_match_undos(handlers)
+    decreases plan.steps_left()
+
+    failed_undos.append(handlers.undo_stage(stage))
+    plan.mark_undone(stage)
   }
 }

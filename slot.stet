@@ -190,6 +190,7 @@ pub fn Slot.poll(edit self, sample: Sample) uses tasks {
     prove (@insertion.status() is :unwound) == start.must_unwind(sample)
     if @insertion.status() is :unwound {
       prove undid_completed(start.insertion)
+      prove @insertion.reports_calls()
       end_card(@handlers, edit @insertion, edit @hold, edit @latest_unwind)
     }
   }

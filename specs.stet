@@ -24,6 +24,13 @@ spec fn has_trouble(start: Plan) -> Bool {
     or any Handlers.read_voltage returned millivolts { not start.tolerance.allows(millivolts) }
 }
 
+// The stage's contact, and every earlier one, was made already or is made by this event.
+spec fn has_made_up_to(stage: Stage, start: Plan, event: Event) -> Bool {
+  every earlier: Stage {
+    if Int(earlier) <= Int(stage) { event == :made(earlier) or start.is_made(earlier) }
+  }
+}
+
 spec fn may_run(start: Plan, stage: Stage) -> Bool {
   start.is_made(stage)
     and not has_trouble(start)
@@ -32,6 +39,20 @@ spec fn may_run(start: Plan, stage: Stage) -> Bool {
     and (stage is not :power or has_good_voltage(start))
     and every earlier: Stage {
       if Int(earlier) < Int(stage) { has_completed(start, earlier) }
+    }
+}
+
+// The stage may run, this is its next action, and every earlier stage is still on.
+spec fn may_act(handlers: Handlers, start: Plan, stage: Stage, at: Size) -> Bool {
+  may_run(start, stage)
+    and is_next_action(stage, at)
+    and Handlers.run_undo never called
+    and (stage is not :signals or has_good_voltage(start))
+    and every earlier: Stage {
+      if Int(earlier) < Int(stage) {
+        start.is_made(earlier)
+          and (start.has_completed(earlier) or all_actions_succeeded(handlers, earlier))
+      }
     }
 }
 
@@ -46,6 +67,19 @@ spec fn may_read(start: Plan) -> Bool {
 spec fn may_undo(start: Plan, stage: Stage) -> Bool {
   has_completed(start, stage) and not is_undone(start, stage) and every newer: Stage {
     if Int(newer) > Int(stage) and has_completed(start, newer) { is_undone(start, newer) }
+  }
+}
+
+// It's the next undo of a live stage, and just the live ones of the newer stages have had theirs.
+spec fn may_run_undo(handlers: Handlers, start: Plan, stage: Stage, at: Size) -> Bool {
+  start.is_live(stage) and is_next_undo(handlers, stage, at) and every newer: Stage {
+    if Int(newer) > Int(stage) {
+      if start.is_live(newer) {
+        all_undos_ran(handlers, newer)
+      } else {
+        Handlers.run_undo(stage: newer) never called
+      }
+    }
   }
 }
 
@@ -70,6 +104,7 @@ spec fn matches_calls(start: Plan, plan: Plan) -> Bool {
         and plan.has_completed(stage) == has_completed(start, stage)
         and (Handlers.run_stage(stage: stage) never failed or not plan.has_completed(stage))
         and plan.is_undone(stage) == is_undone(start, stage)
+        and (Handlers.undo_stage(stage: stage) never called or not start.is_undone(stage))
     }
 }
 
@@ -123,6 +158,25 @@ spec fn stages_match_actions(handlers: Handlers) -> Bool {
       Handlers.run_stage(stage: stage) returned _
         or Handlers.run_stage(stage: stage) failed
         or Handlers.run_action(stage: stage) never called
+    }
+}
+
+// Just the stage's first few actions have succeeded.
+spec fn first_succeeded(stage: Stage, count: Int) -> Bool {
+  every action: Size {
+    (Handlers.run_action(_, stage, action) returned _) == (action < count)
+  }
+}
+
+// It names the one stage that has failed, if any has, and counts its actions that succeeded.
+spec fn matches_halfway(plan: Plan, halfway: Halfway?) -> Bool {
+  (every stage: Stage {
+    (Handlers.run_stage(stage: stage) failed) == (halfway?.stage == stage)
+  })
+    and if halfway is some(Halfway { stage, succeeded }) {
+      Handlers.run_action(stage: stage) failed
+        and first_succeeded(stage, succeeded)
+        and every other: Stage { plan.has_completed(other) == (Int(other) < Int(stage)) }
     }
 }
 
@@ -251,12 +305,27 @@ internal spec fn Insertion.began_with(self, handlers: Handlers) -> Bool {
   identical(@handlers, handlers)
 }
 
+// It lists just the undos that have failed in these calls.
+internal spec fn Insertion.reports_calls(self) -> Bool {
+  reports_failed_undos([], @failed_undos)
+    and @failed_undos.is_empty() == Handlers.run_undo never failed
+}
+
+// An unwind makes the report, and nothing after it runs an undo or changes that report.
+spec fn Insertion.keeps_report(self, start: Insertion) -> Bool {
+  if start.plan.is_stopped() {
+    @failed_undos == start.failed_undos and Handlers.run_undo never called
+  } else {
+    @reports_calls()
+  }
+}
+
 // It records the calls since `start`, which wasn't unwound, and only they have unwound it.
 internal spec fn Insertion.follows(self, start: Insertion) -> Bool {
   identical(@handlers, start.handlers)
+    and @plan.tolerance == start.plan.tolerance
     and tracks_stages(start.plan, @plan)
-    and reports_failed_undos([], @failed_undos)
-    and @failed_undos.is_empty() == Handlers.run_undo never failed
+    and @reports_calls()
     and (@plan.is_stopped() or Handlers.run_undo never called)
     and @plan.is_stopped() == has_trouble(start.plan)
     and (not @has_voltage() or start.has_voltage() or Handlers.read_voltage called)
