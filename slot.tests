@@ -565,6 +565,63 @@ test "nor does it end the unwind of a stage that was interrupted" {
   expect Shelf.take_jobs() == "{comes_up}, wait for link, {goes_down}"
 }
 
+// Brings a card up, and ejects it just as a deadline passes, or with none.
+fn Slot.eject_mated(edit self, time_left: Duration) {
+  sim.set_max_delay(0ms)
+  @expect_after("0:11111", :mated, comes_up)
+  tasks.limit_waits(time_left, () => @eject())
+  expect @cause() == "the controller gave up on the card"
+}
+
+fn Slot.failed_undos(self) -> List<Text> {
+  unwind = @latest_unwind else return []
+  unwind.failed_undos.map(failed => "{failed}")
+}
+
+fn two_slow_reversals() -> Handlers {
+  handlers_reversed_by(
+    () => work_after(3s, "bus down"),
+    () => work_after(3s, "supply off"),
+    () => work("limiter off"),
+  )
+}
+
+test "a reversal that's cut short by the end of the 5 seconds locks the slot" {
+  runs.keeping(() => {
+    var slot = Slot.open(two_slow_reversals(), debounce: 0ms, stall_limit: 1s)
+    slot.eject_mated(time_left: 0s)
+    expect (slot.state(), Shelf.take_jobs()) == (:locked, "bus down, limiter off")
+    expect slot.failed_undos() == ["a power undo failed: it ran out of time"]
+    slot.expect_restart(0ms, :locked)
+    slot.expect_after("10000:11111", :locked)
+    _ = slot.close()
+  })
+}
+
+test "the same reversals all work if there's no deadline" {
+  runs.keeping(() => {
+    var slot = Slot.open(two_slow_reversals(), debounce: 0ms, stall_limit: 1s)
+    slot.eject_mated(time_left: forever)
+    expect (slot.state(), Shelf.take_jobs()) == (:off, "{goes_down}")
+    expect slot.close() == (:off, unwound_by(:abandoned))
+  })
+}
+
+test "a reversal that reaches a limit of its own, or gives itself longer, hasn't failed" {
+  runs.keeping(() => {
+    handlers = handlers_reversed_by(
+      () => tasks.limit_waits(10ms, () => work_after(1h, "bus down")),
+      () => work_after(4s, "supply off"),
+      () => tasks.uncanceled(10s, () => work_after(2s, "limiter off")),
+    )
+
+    var slot = Slot.open(handlers, debounce: 0ms, stall_limit: 1s)
+    slot.eject_mated(time_left: 0s)
+    expect (slot.state(), Shelf.take_jobs()) == (:off, "supply off, limiter off")
+    expect slot.close() == (:off, unwound_by(:abandoned))
+  })
+}
+
 test "a thousand good cards, with up to 5 ms of bounce, each come up and go down once" {
   var rng = random.new(1), time = 0ms
   _ = with_slot(slot => {
