@@ -1010,6 +1010,75 @@ test "any unwind that begins runs to its end, whenever a limit is to stop the co
   expect limited == unlimited or (unlimited.starts_with(limited) and not limited.contains("undo"))
 }
 
+// A wait lasts this many times 300 ms, so that none ends just as the 5 seconds do.
+type Beats = Int where 1 <= it <= 12
+type Wait = plain | to_own_limit | in_another_task | with_fresh_time
+
+data WaitingUndo { waits: List<(Wait, Beats)>, is_broken: Bool }
+
+// It makes its waits, and takes no notice of how they end.
+fn WaitingUndo.run(self, job: Str) {
+  for (wait, beats) in @waits {
+    time = beats * 300ms
+    _ = match wait {
+      :plain => tasks.sleep(time)
+      :to_own_limit => tasks.limit_waits(time, () => tasks.sleep(1h))
+      :in_another_task => tasks.all(() => 0, () => tasks.sleep(time)).1
+      :with_fresh_time => tasks.uncanceled(1h, () => tasks.sleep(time))
+    }
+  }
+
+  work(job)
+}
+
+// What has to be reported of undos that run in this order, straight after a cancel or a deadline.
+fn expected_failures(undos: [WaitingUndo]) -> List<FailedUndo> {
+  var failures = List<FailedUndo>(), elapsed = 0s
+  for at, undo in undos {
+    var is_cut_short = false
+    for (wait, beats) in undo.waits {
+      elapsed += beats * 300ms
+      if elapsed > 5s and wait is not :with_fresh_time { is_cut_short = true }
+    }
+
+    if undo.is_broken {
+      failures.push(failed_undo(:signals, "undo {at}"))
+    } else if is_cut_short {
+      failures.push(failed_undo(:signals, "it ran out of time"))
+    }
+  }
+
+  failures
+}
+
+test "just the undos and reversals that fail or run out of time are reported, and all are run" (
+  undos: List<WaitingUndo>,
+  is_halfway: Bool,
+  interruption: Interruption,
+) {
+  sim.set_max_delay(0ms)
+  outcome = runs.keeping(() => {
+    var handlers = Handlers.new(twelve_volts, () => 12_000)
+    for at, undo in reverse undos {
+      if undo.is_broken { Shelf.break_job("undo {at}") }
+      handlers.on_pair(:signals, () => {}, () => undo.run("undo {at}"))
+    }
+
+    // This lasts until the interruption, and then the stage either stops halfway or completes.
+    handlers.on(:signals, () => if is_halfway { slow_work("", 1h) } else { work_after(1h, "") })
+    interrupt_after(1s, interruption, () => {
+      var insertion = handlers.begin()
+      for stage in Stage.all { insertion.feed(:made(stage)) }
+      insertion.unwind()
+      insertion.finish()
+    })
+  })
+
+  cause = if is_halfway { signals_interrupted } else { :abandoned }
+  expect outcome == :unwound(cause, expected_failures(undos))
+  expect Shelf.take_jobs() == List.filled_by(undos.size, at => "undo {at}").join(", ")
+}
+
 test "no action starts after a cancel, whichever order the tasks run in" {
   turns = each(0..12)
   _ = simulate(only: [], () => runs.keeping(() => {
