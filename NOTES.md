@@ -1,7 +1,8 @@
 # Notes
 
 ## Open questions about the spec
-None.
+- **Is it enough that an undo which waits inside a cleanup of its own has to report its own failure?** Stet hides a wait in `as_cleanup`, or in a value's `cleanup`, from the code around it. So if the 5 seconds cut that wait short and the undo returns normally, it can't be told from one that never waited, and rule 16 doesn't hold for it. README.md tells users not to write one.
+- **May an undo be counted as out of time when no wait was cut short?** Once the 5 seconds are up, Stet reports two more things in the same way: asking about the cancel or the deadline, as with `tasks.is_canceled`, and reaching the limit that was given to `tasks.uncanceled`. For now those lock the slot, which is the safe side.
 
 ## Rules that must always hold
 1. A stage's actions never start until every earlier stage's actions have succeeded.
@@ -19,6 +20,7 @@ None.
 13. A restart that has been called off never powers a card.
 14. A program that uses the package as README.md says can be released.
 15. A cancel or a deadline never ends an unwind partway, however many slots there are.
+16. An undo or reversal that ran out of time is never reported as having worked.
 
 Each card in a slot is an insertion, and so is each try that a restart gives it. So rules 1 to 8 hold for each.
 
@@ -32,8 +34,9 @@ Each card in a slot is an insertion, and so is each try that a restart gives it.
 - A mated card that's finished stays on, and a later pull runs no undos.
 - A handler's panic has to count as its failure, even though that keeps the package from building in a C or Wasm library.
 - Handlers that are added after `begin` only apply to later insertions.
+- An action that returns normally has succeeded, even if a cancel or a deadline cut its wait short.
 - A cancel or a deadline only counts for the calls of `feed` that it covers. So a deadline on one event doesn't hold up the next, and a `feed` inside `as_cleanup` or `tasks.uncanceled` still starts actions.
-- After a task is canceled or passes its deadline, its undos and reversals have 5 seconds in all to wait for the hardware, counted from that moment. Once those are up, every remaining undo is still called, but its waits end at once, and one that keeps on trying is stopped and reported as having panicked. An undo that needs longer can wrap its work in `tasks.uncanceled`, which a package can't do for it. Otherwise undos have no time limit.
+- After a task is canceled or passes its deadline, its undos and reversals have 5 seconds in all to wait for the hardware, counted from that moment. Once those are up, every remaining undo is still called, but its waits end at once. One whose wait is cut short in that way has failed, and one that keeps on trying is stopped and reported as having panicked. An undo that needs longer can wrap its work in `tasks.uncanceled`, which a package can't do for it. Otherwise undos have no time limit.
 
 ## Other rules for a slot
 - With a debounce time of zero, a pull that opens all five contacts leaves the slot empty at once, unless it's locked. It's never seen to be off.

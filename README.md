@@ -71,6 +71,8 @@ Actions, undos, reversals and the reader may use ports, wait, and `fail Fault { 
 - **Use a pair for anything that you switch on,** since a stage that stops halfway doesn't run the undos from `on_undo`.
 - **An action that fails or panics isn't reversed.** So switch on in one action and check the result in the next, as the demo does. Otherwise the action has to put back its own work, which a value with a `cleanup` does even after a panic.
 - **After a cancel or a deadline, no action starts and the voltage isn't read.** Where one is due, the card is unwound instead, with the cause `the controller gave up on the card`. That's all that a cancel does, so a mated card stays on, and a stage with no action left to start still completes. An action that fails because it was interrupted is still the cause.
+- **After a cancel or a deadline, the undos and reversals have 5 seconds in all.** If the end of those cuts short a wait in one, it has failed with the reason `it ran out of time`, unless it failed or panicked by itself. The rest still run. One that doesn't wait, only reaches a time limit of its own, or takes longer inside `tasks.uncanceled` hasn't failed. Once the time is up, asking about it, as with `tasks.is_canceled`, or reaching the limit of `tasks.uncanceled` also counts as being cut short.
+- **Don't put an undo's waits in `as_cleanup`, or in a value's `cleanup`.** It already runs as a cleanup, and the package can't see that a wait inside another was cut short. An undo that has one must fail by itself if that happens.
 - **A `stop_after_cancel` limit on your controller doesn't end an unwind that has begun.** It may still stop the controller before one, which leaves the card as it was, or after one, which loses the report and any lock. So make the limit long enough for an interrupted action to return, and for your controller to eject its cards.
 - **`poll`, `restart`, `eject`, `close`, `feed`, `unwind` and `finish` may wait,** even if no handler does. So other tasks can run between two handlers.
 - **A panic in the controller's own code loses the slot or the insertion,** and runs no undos. So does a handler's panic inside a method that edits a shared value, which ends the process.
@@ -135,6 +137,7 @@ The compiler refuses a program that drops an insertion or a slot, or ends one tw
 - That a handler that panics counts as one that failed.
 - That the failed undos are listed in the order that they ran, with one entry for each, even if two are alike.
 - That undos and reversals can wait after a cancel or a deadline, for the 5 seconds that NOTES.md gives them, and that the rest still run after that.
+- That one whose wait is cut short by the end of those 5 seconds counts as one that failed.
 - That a `stop_after_cancel` limit doesn't end an unwind partway.
 - That insertions or slots don't affect each other, whether they share their handlers or run in tasks at the same time.
 - The wording of a cause and of a failed undo.

@@ -26,11 +26,17 @@ pub fn Handler.run(self) -> R fails Fault | Canceled {
   })
 }
 
-// The same, but the code still starts, and can still wait, after a cancel or a deadline.
+// The same, but the code still starts, and can still wait, after a cancel or a deadline. It has
+// failed if the time for that runs out and cuts a wait short, whatever it goes on to return.
 pub fn Handler.run_as_cleanup(self) -> R fails Fault {
   // The runtime stops a canceled task that keeps trying to wait. The outer cleanup keeps that from
   // happening to the whole unwind, and the inner one has it happen to a handler that won't give up.
-  as_cleanup(() => fail_if_stopped(() => as_cleanup(() => @code())))
+  as_cleanup(() => fail_if_stopped(() => as_cleanup(() => {
+    // `within` doesn't see into a cleanup, so it has to be innermost.
+    :whole(value) = tasks.within(forever, () => @code())
+      else fail Fault { reason: "it ran out of time" }
+    value
+  })))
 }
 
 fn fail_if_stopped<R: Copy + Owned, E: Copy>(work: concurrent fn() -> R fails E) -> R

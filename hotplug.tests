@@ -747,7 +747,12 @@ fn Model.registered(self, stage: Stage) -> List<(Text?, Text?)> {
 pub fn Model.unwind(edit self, cause: Cause) {
   if @cause is none { @cause = cause }
   while @stack.pop() is some((stage, job)) {
-    if @attempt(job) is some(fault) { @failed_undos.push(FailedUndo { stage, fault }) }
+    // An undo that hangs is cut short, and has failed even if it then returns normally.
+    if @attempt(job) is some(fault) {
+      @failed_undos.push(FailedUndo { stage, fault })
+    } else if @hanging == job {
+      @failed_undos.push(failed_undo(stage, "it ran out of time"))
+    }
   }
 }
 
