@@ -138,7 +138,7 @@ The compiler refuses a program that drops an insertion or a slot, or ends one tw
 - That the failed undos are listed in the order that they ran, with one entry for each, even if two are alike.
 - That undos and reversals can wait after a cancel or a deadline, for the 5 seconds that NOTES.md gives them, and that the rest still run after that.
 - That one whose wait is cut short by the end of those 5 seconds counts as one that failed.
-- That a `stop_after_cancel` limit doesn't end an unwind partway.
+- That a `stop_after_cancel` limit doesn't end an unwind partway, and that a plain cancel or deadline doesn't stop a controller, even one with 1,500 slots to unwind.
 - That insertions or slots don't affect each other, whether they share their handlers or run in tasks at the same time.
 - The wording of a cause and of a failed undo.
 

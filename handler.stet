@@ -17,9 +17,12 @@ pub data Canceled {}
 
 // A panic ends only the handler, and counts as its failure, so that the card is still unwound.
 pub fn Handler.run(self) -> R fails Fault | Canceled {
+  // Starting a task is a wait, and the runtime stops a canceled controller that makes too many.
+  if tasks.is_canceled() { fail Canceled {} }
+
   fail_if_stopped(() => {
     // A cancel only arrives at a wait, and the last handler may have blocked without one. Starting
-    // this task may wait too, so the test belongs in here, with nothing between it and the code.
+    // this task may wait too, so it's tested again here, with nothing between that and the code.
     _ = tasks.sleep(0s)
     if tasks.is_canceled() { fail Canceled {} }
     @code()
