@@ -1,0 +1,88 @@
+#!/bin/sh
+# A host's exception ends a library's call, and no package can catch it. This checks that a driver
+# that's written as README.md says gets its card unwound instead.
+set -eu
+
+mkdir -p tmp
+folder=$(mktemp -d tmp/drivers_XXXXXX)
+trap 'rm -rf "$folder"' EXIT
+javascript=$(command -v nodejs || command -v node)
+
+# Prints the block of README.md's section on drivers that's in the given language.
+readme_block() {
+  awk -v fence="\`\`\`$1" '
+    /^#/ { in_section = $0 == "### Drivers in a library" }
+    /^```/ { inside = in_section && $0 == fence; next }
+    inside { print; found = 1 }
+    END { if (!found) { print "README.md doesn'\''t show a driver" > "/dev/stderr"; exit 1 } }
+  ' README.md
+}
+
+cat > "$folder/controller.stet" <<'END'
+import hotplug { Fault, Handlers, Sample, Slot, Tolerance }
+import runs
+
+END
+readme_block stet >> "$folder/controller.stet"
+cat >> "$folder/controller.stet" <<'END'
+
+// Brings a card up and ejects it, and returns the slot's state, the cause and the failed undos.
+export fn cycle() waits -> List<Text> {
+  runs.keeping(() => {
+    tolerance = Tolerance { target_millivolts: 12_000, margin_millivolts: 600 }
+    var handlers = Handlers.new(tolerance, () => {
+      drive("read")
+      11_900
+    })
+
+    handlers.on_pair(:precharge, () => drive("limiter on"), () => drive("limiter off"))
+    handlers.on_pair(:power, () => drive("supply on"), () => drive("supply off"))
+    handlers.on_pair(:signals, () => drive("bus up"), () => drive("bus down"))
+
+    var slot = Slot.open(handlers, debounce: 0ms, stall_limit: 1s)
+    slot.poll(Sample { time: 0ms, closed: [true; 5] })
+    slot.eject()
+    (state, some(unwind)) = slot.close() else panic("the card was unwound")
+    ["{state.name}", "{unwind.cause}"] + unwind.failed_undos.map(failed => "{failed}")
+  })
+}
+END
+
+readme_block js > "$folder/host.mjs"
+cat >> "$folder/host.mjs" <<'END'
+
+import assert from "node:assert/strict";
+import { cycle } from "./library/index.js";
+
+const hardware = {};
+
+// Runs the controller on hardware that throws at one job, and returns its jobs and its report.
+async function cycleThrowing(brokenJob, exception) {
+  const jobs = [];
+  hardware.run = job => {
+    jobs.push(job);
+    if (job === brokenJob) throw exception;
+  };
+
+  const report = await cycle({ Drivers });
+  return [jobs.join(", "), ...report];
+}
+
+const comesUp = "limiter on, read, supply on, bus up";
+
+assert.deepEqual(await cycleThrowing("bus up", new Error("no link")), [
+  `${comesUp}, supply off, limiter off`,
+  "off",
+  "a signals action failed: no link",
+]);
+
+assert.deepEqual(await cycleThrowing("bus down", new Error("stuck")), [
+  `${comesUp}, bus down, supply off, limiter off`,
+  "locked",
+  "the controller gave up on the card",
+  "a signals undo failed: stuck",
+]);
+END
+
+stet build "$folder/controller.stet" --lib js -o "$folder/library"
+"$javascript" "$folder/host.mjs"
