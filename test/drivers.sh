@@ -82,6 +82,21 @@ assert.deepEqual(await cycleThrowing("bus down", new Error("stuck")), [
   "the controller gave up on the card",
   "a signals undo failed: stuck",
 ]);
+
+// Whichever driver throws, and whatever it throws, all that was switched on is switched off.
+const pairs = { "limiter on": "limiter off", "supply on": "supply off", "bus up": "bus down" };
+const actions = comesUp.split(", ");
+const exceptions = [new Error(), new TypeError("bug"), "text", 7, null, undefined, { message: 7 }];
+for (const brokenJob of [...actions, ...Object.values(pairs)]) {
+  const at = actions.indexOf(brokenJob);
+  const succeeded = at < 0 ? actions : actions.slice(0, at);
+  const reversals = succeeded.flatMap(job => pairs[job] ?? []).reverse();
+  const expected = [...succeeded, ...(at < 0 ? [] : [brokenJob]), ...reversals].join(", ");
+  for (const exception of exceptions) {
+    const [jobs, state] = await cycleThrowing(brokenJob, exception);
+    assert.deepEqual([jobs, state], [expected, at < 0 ? "locked" : "off"]);
+  }
+}
 END
 
 stet build "$folder/controller.stet" --lib js -o "$folder/library"
