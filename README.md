@@ -66,7 +66,7 @@ This prints `limiter on`, `supply on`, `supply off` and `limiter off` twice over
 | `handlers.on(stage, action)` | Adds an action. A stage's actions run in the order that they were added, until one fails. |
 | `handlers.on_undo(stage, undo)` | Adds an undo, which only runs if its stage completed. A stage's undos, reversals included, run last to first. One that fails is reported, and the rest still run. |
 
-Actions, undos, reversals and the reader may use ports, wait, and `fail Fault { reason }`. One that panics is logged, and counts as having failed with the reason `the work panicked`.
+Actions, undos, reversals and the reader may use ports, wait, and `fail Fault { reason }`. One that panics is logged, and counts as having failed with the reason `the work panicked`. An exception from a library's host doesn't, so write its drivers as "Drivers in a library" says, below.
 
 - **Use a pair for anything that you switch on,** since a stage that stops halfway doesn't run the undos from `on_undo`.
 - **An action that fails or panics isn't reversed.** So switch on in one action and check the result in the next, as the demo does. Otherwise the action has to put back its own work, which a value with a `cleanup` does even after a panic.
@@ -76,6 +76,34 @@ Actions, undos, reversals and the reader may use ports, wait, and `fail Fault { 
 - **A `stop_after_cancel` limit on your controller doesn't end an unwind that has begun.** It may still stop the controller before one, which leaves the card as it was, or after one, which loses the report and any lock. So make the limit long enough for an interrupted action to return, and for your controller to eject its cards.
 - **`poll`, `restart`, `eject`, `close`, `feed`, `unwind` and `finish` may wait,** even if no handler does. So other tasks can run between two handlers.
 - **A panic in the controller's own code loses the slot or the insertion,** and runs no undos. So does a handler's panic inside a method that edits a shared value, which ends the process.
+
+#### Drivers in a library
+If you build your controller as a library, **an exception from the host's driver ends the whole call.** No package can catch it, so no undo runs, and the card is left on. So have the host catch its own exceptions and answer with a case, and have the handler turn that into a fault. The card is then unwound as for any other failure.
+
+```stet
+pub port Drivers {
+  run(job: Str) -> done | failed(Text)
+}
+
+// Call this from each handler, as in `() => drive("bus up")`.
+fn drive(job: Str) fails Fault {
+  if Drivers.run(job) is :failed(reason) { fail Fault { reason } }
+}
+```
+The host passes this object to your exports, as `{ Drivers }`.
+```js
+const Drivers = {
+  run(job) {
+    try {
+      hardware.run(job); // Call the real driver here.
+      return "done";
+    } catch (error) {
+      return { tag: "failed", value: String(error?.message ?? error) };
+    }
+  },
+};
+```
+Do the same for the reader. If a driver returns a promise, declare its operation with `within`, `await` it inside the `try`, and fail on every answer but `:done`. Such an operation is a wait, so it may not be called once an unwind's 5 seconds are up.
 
 ### An insertion by hand
 Each card in a slot is an insertion. If your hardware already gives clean events, you can drive one yourself.
@@ -96,7 +124,7 @@ Each card in a slot is an insertion. If your hardware already gives clean events
 ## What's proved
 These hold for any events, any failures and any number of handlers, as long as no handler hangs, ends the process or calls back into this package.
 
-**They also assume that nothing stops your controller in the middle of a call.** If something does, the remaining undos don't run, and the card may be left on. A plain cancel or deadline doesn't stop it. A `cpu` limit on its task can, and so can an exception from the host's code, in a JavaScript library. A `stop_after_cancel` limit can stop it before an unwind or after one.
+**They also assume that nothing stops your controller in the middle of a call.** If something does, the remaining undos don't run, and the card may be left on. A plain cancel or deadline doesn't stop it. A `cpu` limit on its task can, and so can an exception that a library's host doesn't catch. A `stop_after_cancel` limit can stop it before an unwind or after one.
 
 slot.stet and contacts.stet have the rules for a slot, and proved.stet has those for a whole insertion, and for the samples that follow a restart.
 
@@ -139,6 +167,8 @@ The compiler refuses a program that drops an insertion or a slot, or ends one tw
 - That undos and reversals can wait after a cancel or a deadline, for the 5 seconds that NOTES.md gives them, and that the rest still run after that.
 - That one whose wait is cut short by the end of those 5 seconds counts as one that failed.
 - That a `stop_after_cancel` limit doesn't end an unwind partway, and that a plain cancel or deadline doesn't stop a controller, even one with 1,500 slots to unwind.
+- That a driver that's written as above gets its card unwound, in a JavaScript library.
+- That a new project can release the example above, and a program that makes every call in the tables, natively and as JavaScript.
 - That insertions or slots don't affect each other, whether they share their handlers or run in tasks at the same time.
 - The wording of a cause and of a failed undo.
 

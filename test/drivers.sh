@@ -11,7 +11,7 @@ javascript=$(command -v nodejs || command -v node)
 # Prints the block of README.md's section on drivers that's in the given language.
 readme_block() {
   awk -v fence="\`\`\`$1" '
-    /^#/ { in_section = $0 == "### Drivers in a library" }
+    /^#/ { in_section = $0 == "#### Drivers in a library" }
     /^```/ { inside = in_section && $0 == fence; next }
     inside { print; found = 1 }
     END { if (!found) { print "README.md doesn'\''t show a driver" > "/dev/stderr"; exit 1 } }
