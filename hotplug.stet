@@ -126,7 +126,7 @@ fn Handlers.run_stage(self, stage: Stage, edit succeeded: Size) fails Fault | Ca
   claim leaves_other_stages(stage) and Handlers.run_undo never called
 
   for at in 0..@stages[Int(stage)].actions.size {
-    invariant first_succeeded(stage, at)
+    invariant first_succeeded(stage, at)  // So `at` is the count, if this one fails.
 
     succeeded = at
     @run_action(stage, at)
