@@ -293,6 +293,7 @@ pub fn Insertion.feed(edit self, event: Event) uses tasks {
 // Undoes the completed stages now, as for an eject button or a card that has stalled.
 pub fn Insertion.unwind(edit self) uses tasks {
   claim @status() is :unwound and Handlers.run_stage never called
+  claim before Handlers.run_action(_, _, _) { false }
   claim @plan.cause == ((old @plan).cause else :abandoned)
   claim every stage: Stage {
     is_undone(old @plan, stage) == (old @plan).has_completed(stage)
@@ -317,6 +318,7 @@ internal fn Insertion.unwind_for(edit self, cause: Cause) uses tasks {
 
 // Ends the insertion. A mated card is left running, and one that's partway in is unwound.
 pub fn Insertion.finish(take self) -> Outcome uses tasks {
+  claim before Handlers.run_action(_, _, _) { false }
   claim (result is :mated) == ((old self).status() is :mated)
   claim if result is :unwound(cause, _) { cause == ((old self).plan.cause else :abandoned) }
 

@@ -173,38 +173,15 @@ pub fn Slot.poll(edit self, sample: Sample) uses tasks {
   prove (pulled is not none and @hold is none)
     == any stage: Stage { start.is_pulled_at(stage, sample) }
   if @hold is none {
-    if pulled is some(contact) {
-      prove start.hold is none
-      prove @insertion.is_made(contact)
-      @insertion.feed(:broke(contact))
-      prove undid_completed(start.insertion)
-    } else {
-      feed_made(edit @insertion, @contacts)
-
-      // A card that has just failed keeps that cause.
-      if @contacts.stalled_before(@stall_limit) is some(contact) {
-        @insertion.unwind_for(:stalled(contact))
-      }
-    }
-
-    prove (@insertion.status() is :unwound) == start.must_unwind(sample)
-    if @insertion.status() is :unwound {
-      prove undid_completed(start.insertion)
-      prove @insertion.reports_calls()
-      end_card(@handlers, edit @insertion, edit @hold, edit @latest_unwind)
-    }
-  }
-
-  // An importer's release proves a slot's own claims again, and needs to take them one at a time.
-  proof {
-    prove @insertion.began_with(@handlers)
-    prove @insertion.status() is not :unwound
-    prove every stage: Stage {
-      @insertion.is_made(stage) == (@hold is none and @contacts.is_made(stage))
-    }
-
-    prove @hold is none or not @insertion.has_voltage()
-    prove if @hold is some(:restarting(restart)) { restart.matches_samples(@contacts) }
+    update_card(
+      @handlers,
+      @contacts,
+      pulled,
+      @stall_limit,
+      edit @insertion,
+      edit @hold,
+      edit @latest_unwind,
+    )
   }
 
   if @hold is some(:off) and @contacts.is_vacant() { @hold = none }
@@ -308,6 +285,75 @@ fn Restart.hold_after(self, contacts: Contacts) -> Hold? {
   if not contacts.are_all_made() { return :off }
   since = @since else contacts.now
   if contacts.now - since >= @off_time { none } else { :restarting(Restart { ..self, since }) }
+}
+
+// Deals with a pull, or else with the stages that are due and then a stall. The claims say all that
+// `poll` needs, which keeps its proofs short enough for an importer to find again.
+fn update_card(
+  handlers: Handlers,
+  contacts: Contacts,
+  pulled: Stage?,
+  stall_limit: Duration,
+  edit insertion: Insertion,
+  edit hold: Hold?,
+  edit latest_unwind: Unwind?,
+) {
+  proved require hold is none and insertion.began_with(handlers)
+  proved require insertion.status() is not :unwound
+  proved require if pulled is some(contact) {
+    insertion.is_made(contact)
+  } else {
+    every stage: Stage { contacts.is_made(stage) or not insertion.is_made(stage) }
+  }
+
+  spec start = old insertion
+  spec stalled = contacts.stalled_before(stall_limit)
+
+  claim before Handlers.run_action(_, _, _) { Handlers.run_undo never called }
+  claim before Handlers.run_stage(_, stage) { is_made_up_to(stage, contacts) }
+  claim before Handlers.run_action(_, stage, _) { is_made_up_to(stage, contacts) }
+  claim before Handlers.read_voltage(_) { is_made_up_to(:power, contacts) }
+
+  claim insertion.began_with(handlers) and insertion.status() is not :unwound
+  claim every stage: Stage {
+    insertion.is_made(stage) == (hold is none and contacts.is_made(stage))
+  }
+
+  claim (hold is none) == (pulled is none and stalled is none and not start.has_had_trouble())
+  claim (hold is some(:locked)) == Handlers.run_undo failed
+  claim if hold is none {
+    latest_unwind == old latest_unwind and insertion.follows(start)
+  } else {
+    hold is some(:off | :locked)
+      and not insertion.has_voltage()
+      and undid_completed(start)
+      and latest_unwind is some(unwind)
+      and reports_failed_undos([], unwind.failed_undos)
+  }
+
+  claim if pulled is some(contact) {
+    Handlers.run_stage never called and latest_unwind?.cause == :pulled(contact)
+  } else if stalled is some(contact) {
+    start.has_had_trouble() or latest_unwind?.cause == :stalled(contact)
+  }
+
+  if pulled is some(contact) {
+    insertion.feed(:broke(contact))
+    prove undid_completed(start)
+  } else {
+    feed_made(edit insertion, contacts)
+
+    // A card that has just failed keeps that cause.
+    if contacts.stalled_before(stall_limit) is some(contact) {
+      insertion.unwind_for(:stalled(contact))
+    }
+  }
+
+  if insertion.status() is :unwound {
+    prove undid_completed(start)
+    prove insertion.reports_calls()
+    end_card(handlers, edit insertion, edit hold, edit latest_unwind)
+  }
 }
 
 fn end_card(
