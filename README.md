@@ -168,7 +168,7 @@ The compiler refuses a program that drops an insertion or a slot, or ends one tw
 - That one whose wait is cut short by the end of those 5 seconds counts as one that failed.
 - That a `stop_after_cancel` limit doesn't end an unwind partway, and that a plain cancel or deadline doesn't stop a controller, even one with 1,500 slots to unwind.
 - That a driver that's written as above gets its card unwound, in a JavaScript library.
-- That a new project can release the example above, and a program that makes every call in the tables, natively and as JavaScript.
+- That a new project can release the first example, and a program that makes every call in the tables, natively and as JavaScript.
 - That insertions or slots don't affect each other, whether they share their handlers or run in tasks at the same time.
 - The wording of a cause and of a failed undo.
 
