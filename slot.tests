@@ -622,6 +622,104 @@ test "a reversal that reaches a limit of its own, or gives itself longer, hasn't
   })
 }
 
+test "a reader that fails leaves the slot off, and the card isn't tried again" {
+  runs.keeping(() => {
+    var handlers = Handlers.new(twelve_volts, () => {
+      work("read")
+      fail Fault { reason: "no answer" }
+    })
+
+    handlers.on_pair(:precharge, () => work("limiter on"), () => work("limiter off"))
+    handlers.on_pair(:power, () => work("supply on"), () => work("supply off"))
+    handlers.on_pair(:signals, () => work("bus up"), () => work("bus down"))
+    var slot = Slot.open(handlers, debounce: 0ms, stall_limit: 1s)
+    slot.expect_after("0:11111", :off, "limiter on, read, limiter off")
+    expect slot.cause() == "the precharge voltage couldn't be read: no answer"
+    slot.expect_after("5000:11111", :off)
+    _ = slot.close()
+  })
+}
+
+test "a reversal that panics locks the slot, and the rest still run" {
+  sim.allow_panics(1)
+  Shelf.add_bug("supply off")
+  _ = with_slot(debounce: 0ms, slot => {
+    slot.expect_after("0:11111", :mated, comes_up)
+    slot.expect_after("10:11110", :locked, goes_down)
+    expect slot.cause() == "the signals contact broke"
+    expect slot.failed_undos() == ["a power undo failed: the work panicked"]
+  })
+}
+
+test "a lock ends with its slot" {
+  Shelf.break_job("supply off")
+  runs.keeping(() => {
+    handlers = paired_handlers()
+    var first = Slot.open(handlers, debounce: 0ms, stall_limit: 1s)
+    first.expect_after("0:11111", :mated, comes_up)
+    first.eject()
+    expect first.close() == (:locked, Unwind { cause: :abandoned, failed_undos: [stuck] })
+    expect Shelf.take_jobs() == goes_down
+
+    var second = Slot.open(handlers, debounce: 0ms, stall_limit: 1s)
+    expect second.state() == :empty and second.latest_unwind is none
+    second.expect_after("10:11111", :mated, comes_up)
+    _ = second.close()
+  })
+}
+
+test "an off time ends with its restart" {
+  _ = with_slot(debounce: 0ms, slot => {
+    slot.expect_after("0:11111", :mated, comes_up)
+    slot.expect_restart(1h, :restarting, goes_down)
+    slot.expect_after("10:11111", :restarting)
+    slot.eject()
+    slot.expect_restart(100ms, :restarting)
+    slot.expect_after("20:11111 119:11111", :restarting)
+    slot.expect_after("120:11111", :mated, comes_up)
+    expect slot.cause() == "the controller restarted the card"
+  })
+}
+
+test "past a deadline, a poll only brings a card up if it's given fresh time" {
+  tasks.limit_waits(0s, () => {
+    _ = with_slot(debounce: 0ms, slot => {
+      tasks.uncanceled(10s, () => slot.expect_after("0:11111", :mated, comes_up))
+    })
+
+    _ = with_slot(debounce: 0ms, slot => {
+      slot.expect_after("0:11111", :off)
+      expect slot.cause() == "the controller gave up on the card"
+    })
+  })
+}
+
+test "after the 5 seconds, asking about the cancel or using up fresh time counts as out of time" {
+  Shelf.slow_down("bus down", 6s)
+  Shelf.slow_down("limiter off", 1h)
+  runs.keeping(() => {
+    handlers = handlers_reversed_by(
+      () => work("bus down"),
+      () => {
+        work("supply off")
+        _ = tasks.is_canceled()
+      },
+      () => tasks.uncanceled(10ms, () => work("limiter off")),
+    )
+
+    var slot = Slot.open(handlers, debounce: 0ms, stall_limit: 1s)
+    slot.eject_mated(time_left: 0s)
+    expect (slot.state(), Shelf.take_jobs()) == (:locked, "{goes_down}")
+    expect slot.failed_undos() == [
+      "a signals undo failed: it ran out of time",
+      "a power undo failed: it ran out of time",
+      "a precharge undo failed: it ran out of time",
+    ]
+
+    _ = slot.close()
+  })
+}
+
 test "a thousand good cards, with up to 5 ms of bounce, each come up and go down once" {
   var rng = random.new(1), time = 0ms
   _ = with_slot(slot => {
