@@ -1,72 +1,16 @@
 import runs
 import sim
 import tasks
-
-// Stands for the hardware, and records each job that it's given. A job that's broken fails, and one
-// that's buggy panics. One that's slow sleeps first, and carries on however the sleep ends.
-pub shared type FakeShelf {
-  jobs: List<Text> = [],
-  broken: List<Text> = [],
-  buggy: List<Text> = [],
-  delays: Map<Text, Duration> = Map(),
-  millivolts: Int = 12_000,
+import ./fixtures/interruptions { Interruption, interrupt_after }
+import ./fixtures/shelf {
+  FakeShelf, Shelf, handlers_that_read, twelve_volts, work, work_or_fail_after, work_or_skip_after,
 }
 
-pub shared port Shelf = FakeShelf {
-  attempt,
-  break_job,
-  mend_jobs,
-  add_bug,
-  has_bug,
-  slow_down,
-  delay,
-  set_voltage,
-  voltage,
-  take_jobs,
-}
-
-pub fn FakeShelf.new(millivolts: Int) -> FakeShelf { FakeShelf { millivolts } }
-
-fn FakeShelf.attempt(edit self, job: Str) -> Bool {
-  @jobs.push(job)
-  not @broken.has(job)
-}
-
-fn FakeShelf.break_job(edit self, job: Str) { @broken.push(job) }
-fn FakeShelf.mend_jobs(edit self) { @broken.clear() }
-fn FakeShelf.add_bug(edit self, job: Str) { @buggy.push(job) }
-fn FakeShelf.has_bug(self, job: Str) -> Bool { @buggy.has(job) }
-fn FakeShelf.slow_down(edit self, job: Str, delay: Duration) { @delays[job] = delay }
-fn FakeShelf.delay(self, job: Str) -> Duration? { @delays.get(job) }
-fn FakeShelf.set_voltage(edit self, millivolts: Int) { @millivolts = millivolts }
-fn FakeShelf.voltage(self) -> Int { @millivolts }
-
-// Returns the jobs that were attempted since the last call.
-fn FakeShelf.take_jobs(edit self) -> Text { replace(edit @jobs, []).join(", ") }
-
-with Shelf = FakeShelf {}
-
-pub const twelve_volts = Tolerance { target_millivolts: 12_000, margin_millivolts: 600 }
-
-pub fn work(job: Str) fails Fault {
-  succeeded = Shelf.attempt(job)
-  if Shelf.delay(job) is some(delay) { _ = tasks.sleep(delay) }
-  if Shelf.has_bug(job) { panic("a bug in a handler") }
-  if not succeeded { fail Fault { reason: job } }
-}
-
-// A job that's only done if its wait runs in full, and that returns normally either way.
-pub fn work_after(time: Duration, job: Str) fails Fault {
-  if tasks.sleep(time) is :woke { work(job) }
-}
+with Shelf = FakeShelf.new()
 
 // Handlers with one action and one undo for each stage.
 fn shelf_handlers() -> Handlers {
-  var handlers = Handlers.new(twelve_volts, () => {
-    work("read")
-    Shelf.voltage()
-  })
-
+  var handlers = handlers_that_read()
   for stage in Stage.all {
     handlers.on(stage, () => work(stage.name))
     handlers.on_undo(stage, () => work("undo {stage.name}"))
@@ -369,18 +313,12 @@ test "a report reads as a sentence" {
   expect "{Cause.abandoned}" == "the controller gave up on the card"
 }
 
-// A job that has to wait for the hardware, and fails if that wait is interrupted.
-pub fn slow_work(job: Str, time: Duration = 10ms) fails plan.Fault {
-  if tasks.sleep(time) is not :woke { fail Fault { reason: "interrupted" } }
-  work(job)
-}
-
 test "undos can still wait once a deadline has interrupted an action" {
   outcome = runs.keeping(() => {
     var handlers = Handlers.new(twelve_volts, () => 12_000)
     for stage in Stage.all {
-      handlers.on(stage, () => slow_work(stage.name))
-      handlers.on_undo(stage, () => slow_work("undo {stage.name}"))
+      handlers.on(stage, () => work_or_fail_after(10ms, stage.name))
+      handlers.on_undo(stage, () => work_or_fail_after(10ms, "undo {stage.name}"))
     }
 
     tasks.limit_waits(25ms, () => slide_in(handlers))
@@ -394,22 +332,13 @@ test "undos can still wait once a deadline has interrupted an action" {
 // They have a last undo that doesn't wait.
 fn hanging_handlers(undo_time: Duration) -> Handlers {
   var handlers = Handlers.new(twelve_volts, () => 12_000)
-  handlers.on(:signals, () => slow_work("signals", 1h))
+  handlers.on(:signals, () => work_or_fail_after(1h, "signals"))
   handlers.on_undo(:shield, () => work("undo lamp"))
   for stage in Stage.all {
-    handlers.on_undo(stage, () => slow_work("undo {stage.name}", undo_time))
+    handlers.on_undo(stage, () => work_or_fail_after(undo_time, "undo {stage.name}"))
   }
 
   handlers
-}
-
-pub type Interruption = deadline | cancel
-
-pub fn interrupt_after<R>(time: Duration, interruption: Interruption, task: fn() -> R) -> R {
-  match interruption {
-    :deadline => tasks.limit_waits(time, task)
-    :cancel => tasks.cancel_when(task, () => { _ = tasks.sleep(time) })
-  }
 }
 
 // Slides a card in, in a task that's interrupted after a second.
@@ -442,12 +371,12 @@ test "the undos share those 5 seconds, and the rest still run once they're up" {
 test "the 5 seconds count from the deadline, and not from the first undo" {
   outcome = runs.keeping(() => {
     var handlers = Handlers.new(twelve_volts, () => 12_000)
-    handlers.on_undo(:shield, () => slow_work("undo shield", 1500ms))
-    handlers.on_undo(:ground, () => slow_work("undo ground", 1500ms))
+    handlers.on_undo(:shield, () => work_or_fail_after(1500ms, "undo shield"))
+    handlers.on_undo(:ground, () => work_or_fail_after(1500ms, "undo ground"))
     handlers.on(:precharge, () => {
       // It puts back its own work for 3 of those seconds.
-      slow_work("precharge", 1h) catch fault {
-        as_cleanup(() => slow_work("discharge", 3s))
+      work_or_fail_after(1h, "precharge") catch fault {
+        as_cleanup(() => work_or_fail_after(3s, "discharge"))
         fail fault
       }
     })
@@ -465,7 +394,7 @@ test "an undo that's already waiting isn't interrupted by a cancel or a deadline
   Shelf.break_job("ground")
   outcome = runs.keeping(() => {
     var handlers = shelf_handlers()
-    handlers.on_undo(:shield, () => slow_work("discharge", 3s))
+    handlers.on_undo(:shield, () => work_or_fail_after(3s, "discharge"))
     slide_in_interrupted(handlers, interruption)
   })
 
@@ -477,7 +406,7 @@ test "undos have no time limit unless their task is interrupted" {
   Shelf.break_job("ground")
   outcome = runs.keeping(() => {
     var handlers = shelf_handlers()
-    handlers.on_undo(:shield, () => slow_work("discharge", 1h))
+    handlers.on_undo(:shield, () => work_or_fail_after(1h, "discharge"))
     slide_in(handlers)
   })
 
@@ -489,12 +418,12 @@ test "power stays off if the reader is interrupted while the voltage settles" {
   interruption = each(Interruption.all)
   outcome = runs.keeping(() => {
     var handlers = Handlers.new(twelve_volts, () => {
-      slow_work("settle", 2s)
+      work_or_fail_after(2s, "settle")
       12_000
     })
 
     handlers.on(:power, () => work("power"))
-    handlers.on_undo(:precharge, () => slow_work("undo precharge"))
+    handlers.on_undo(:precharge, () => work_or_fail_after(10ms, "undo precharge"))
     slide_in_interrupted(handlers, interruption)
   })
 
@@ -557,23 +486,15 @@ test "an action that panics has its cleanups run before the earlier stages are u
   expect Shelf.take_jobs() == "ramp, supply off, undo precharge"
 }
 
-pub fn work_or_report(job: Str, reason: Str) fails Fault {
-  work(job) catch _ { fail Fault { reason } }
-}
-
 // Handlers that mix pairs with plain actions and undos.
 fn card_handlers() -> Handlers {
-  var handlers = Handlers.new(twelve_volts, () => {
-    work("read")
-    11_900
-  })
-
+  var handlers = handlers_that_read()
   handlers.on(:ground, () => work("ground check"))
   handlers.on_undo(:ground, () => work("ground undo"))
   handlers.on_pair(:precharge, () => work("limiter on"), () => work("limiter off"))
   handlers.on_pair(:power, () => work("fan on"), () => work("fan off"))
-  handlers.on_pair(:power, () => work("supply on"), () => work_or_report("supply off", "stuck"))
-  handlers.on(:power, () => work_or_report("power good", "no power good"))
+  handlers.on_pair(:power, () => work("supply on"), () => work("supply off"))
+  handlers.on(:power, () => work("power good"))
   handlers.on_undo(:power, () => work("lamp off"))
   handlers.on_pair(:signals, () => work("bus up"), () => work("bus down"))
   handlers
@@ -597,14 +518,15 @@ test "a completed stage's reversals take their places among its undos" {
 const no_power_good = Cause.action_failed(:power, Fault { reason: "no power good" })
 
 test "a stage that fails halfway has its pairs reversed, and its own undos left alone" {
-  Shelf.break_job("power good")
+  Shelf.break_job_with("power good", "no power good")
   expect runs.keeping(() => slide_in(card_handlers())) == :unwound(no_power_good, [])
   expect Shelf.take_jobs() == "{up_to_fan}, supply on, power good, supply off, {from_fan}"
   expect "{no_power_good}" == "a power action failed: no power good"
 }
 
 test "a reversal that fails is reported as an undo of its stage, and the rest still run" {
-  for job in ["power good", "supply off"] { Shelf.break_job(job) }
+  Shelf.break_job_with("power good", "no power good")
+  Shelf.break_job_with("supply off", "stuck")
   stuck = failed_undo(:power, "stuck")
   expect runs.keeping(() => slide_in(card_handlers())) == :unwound(no_power_good, [stuck])
   expect Shelf.take_jobs() == "{up_to_fan}, supply on, power good, supply off, {from_fan}"
@@ -622,7 +544,7 @@ test "an action that panics isn't reversed, but those before it are" {
 const gave_up = Outcome.unwound(:abandoned, [])
 
 test "no action starts after one that slept past the deadline" {
-  Shelf.slow_down("ground check", 1s)
+  Shelf.linger_after("ground check", 1s)
   expect runs.keeping(() => tasks.limit_waits(50ms, () => slide_in(card_handlers()))) == gave_up
   expect Shelf.take_jobs() == "ground check, ground undo"
 }
@@ -634,8 +556,8 @@ test "no action starts in a task that was already past its deadline" {
 
 test "a stage that's canceled halfway has its pairs reversed, and they can wait" {
   sim.set_max_delay(0ms)
-  Shelf.slow_down("fan on", 1h)
-  Shelf.slow_down("fan off", 100ms)
+  Shelf.linger_after("fan on", 1h)
+  Shelf.linger_after("fan off", 100ms)
   start = Clock.monotonic()
   interruption = each(Interruption.all)
   expect runs.keeping(() => slide_in_interrupted(card_handlers(), interruption)) == gave_up
@@ -644,7 +566,7 @@ test "a stage that's canceled halfway has its pairs reversed, and they can wait"
 }
 
 test "a card whose last action succeeds after a cancel is mated" {
-  Shelf.slow_down("bus up", 1h)
+  Shelf.linger_after("bus up", 1h)
   interruption = each(Interruption.all)
   expect runs.keeping(() => slide_in_interrupted(card_handlers(), interruption)) == :mated
   expect Shelf.take_jobs() == "{up_to_fan}, supply on, power good, bus up"
@@ -652,11 +574,7 @@ test "a card whose last action succeeds after a cancel is mated" {
 
 test "a cancel doesn't hold up a stage with no actions, but keeps the voltage from being read" {
   runs.keeping(() => {
-    var handlers = Handlers.new(twelve_volts, () => {
-      work("read")
-      12_000
-    })
-
+    var handlers = handlers_that_read()
     for stage in Stage.all { handlers.on_undo(stage, () => work("undo {stage.name}")) }
     expect tasks.limit_waits(0s, () => slide_in(handlers)) == gave_up
   })
@@ -665,13 +583,9 @@ test "a cancel doesn't hold up a stage with no actions, but keeps the voltage fr
 }
 
 test "a card with no action left to start is mated after a cancel, and stays mated" {
-  Shelf.slow_down("read", 1h)
+  Shelf.linger_after("read", 1h)
   runs.keeping(() => {
-    var handlers = Handlers.new(twelve_volts, () => {
-      work("read")
-      12_000
-    })
-
+    var handlers = handlers_that_read()
     for stage in Stage.all { handlers.on_undo(stage, () => work("undo {stage.name}")) }
     interrupt_after(1s, each(Interruption.all), () => {
       var insertion = handlers.begin()
@@ -684,7 +598,7 @@ test "a card with no action left to start is mated after a cancel, and stays mat
 }
 
 test "a deadline on one event doesn't unwind the card, or hold up the next event" {
-  Shelf.slow_down("ground check", 1s)
+  Shelf.linger_after("ground check", 1s)
   runs.keeping(() => {
     var insertion = card_handlers().begin()
     for stage in Stage.all { tasks.limit_waits(500ms, () => insertion.feed(:made(stage))) }
@@ -819,7 +733,7 @@ fn compare_with_model(
 ) {
   for job in broken { Shelf.break_job(job) }
   for job in buggy { Shelf.add_bug(job) }
-  if hanging is some(job) { Shelf.slow_down(job, 1h) }
+  if hanging is some(job) { Shelf.linger_after(job, 1h) }
   sim.allow_panics(buggy.size)
   Shelf.set_voltage(millivolts)
   runs.keeping(() => {
@@ -973,12 +887,12 @@ fn waiting_handlers(extras: [Extra]) -> Handlers {
   var handlers = Handlers.new(twelve_volts, () => 12_000)
   for at, extra in Stage.all.map(Extra.pair) + extras {
     match extra {
-      :action(stage) => handlers.on(stage, () => slow_work("extra {at}"))
-      :undo(stage) => handlers.on_undo(stage, () => work_after(10ms, "undo extra {at}"))
+      :action(stage) => handlers.on(stage, () => work_or_fail_after(10ms, "extra {at}"))
+      :undo(stage) => handlers.on_undo(stage, () => work_or_skip_after(10ms, "undo extra {at}"))
       :pair(stage) => handlers.on_pair(
         stage,
-        () => slow_work("extra {at}"),
-        () => work_after(10ms, "undo extra {at}"),
+        () => work_or_fail_after(10ms, "extra {at}"),
+        () => work_or_skip_after(10ms, "undo extra {at}"),
       )
     }
   }
@@ -1070,7 +984,12 @@ test "just the undos and reversals that fail or run out of time are reported, an
     }
 
     // This lasts until the interruption, and then the stage either stops halfway or completes.
-    handlers.on(:signals, () => if is_halfway { slow_work("", 1h) } else { work_after(1h, "") })
+    handlers.on(:signals, () => if is_halfway {
+      work_or_fail_after(1h, "")
+    } else {
+      work_or_skip_after(1h, "")
+    })
+
     interrupt_after(1s, interruption, () => {
       var insertion = handlers.begin()
       for stage in Stage.all { insertion.feed(:made(stage)) }
@@ -1123,8 +1042,8 @@ test "slots that mate at the same time don't affect each other" {
   outcomes = simulate(only: [], () => runs.keeping(() => tasks.map_index(3, slot => {
     var handlers = Handlers.new(twelve_volts, () => 12_000)
     for stage in Stage.all {
-      handlers.on(stage, () => slow_work("{slot} {stage.name}"))
-      handlers.on_undo(stage, () => slow_work("{slot} undo {stage.name}"))
+      handlers.on(stage, () => work_or_fail_after(10ms, "{slot} {stage.name}"))
+      handlers.on_undo(stage, () => work_or_fail_after(10ms, "{slot} undo {stage.name}"))
     }
 
     slide_in(handlers)

@@ -3,23 +3,29 @@ import runs
 import sim
 import tasks
 import ./contacts { closed_where, sample }
-import ./hotplug {
-  Action, Extra, FakeShelf, Fault, Interruption, Model, Shelf, handlers_with, interrupt_after,
-  slow_work, twelve_volts, work, work_after, work_or_report,
+import ./fixtures/interruptions { Interruption, interrupt_after }
+import ./fixtures/shelf {
+  FakeShelf, Shelf, handlers_that_read, work, work_or_fail_after, work_or_skip_after,
+}
+import ./hotplug { Action, Extra, Fault, Model, handlers_with }
+
+with Shelf = FakeShelf.new()
+
+// A pair each for precharge, power and signals. The reversals are given in the order that they run.
+fn handlers_reversed_by(
+  take bus_down: Action,
+  take supply_off: Action,
+  take limiter_off: Action,
+) -> Handlers {
+  var handlers = handlers_that_read()
+  handlers.on_pair(:precharge, () => work("limiter on"), limiter_off)
+  handlers.on_pair(:power, () => work("supply on"), supply_off)
+  handlers.on_pair(:signals, () => work("bus up"), bus_down)
+  handlers
 }
 
-with Shelf = FakeShelf.new(millivolts: 11_900)
-
 fn paired_handlers() -> Handlers {
-  var handlers = Handlers.new(twelve_volts, () => {
-    work("read")
-    Shelf.voltage()
-  })
-
-  handlers.on_pair(:precharge, () => work("limiter on"), () => work("limiter off"))
-  handlers.on_pair(:power, () => work("supply on"), () => work_or_report("supply off", "stuck"))
-  handlers.on_pair(:signals, () => work("bus up"), () => work("bus down"))
-  handlers
+  handlers_reversed_by(() => work("bus down"), () => work("supply off"), () => work("limiter off"))
 }
 
 const comes_up = "limiter on, read, supply on, bus up"
@@ -192,7 +198,7 @@ const stuck = FailedUndo { stage: :power, fault: Fault { reason: "stuck" } }
 
 // Brings a card up and pulls it, with a supply that won't switch off.
 fn Slot.lock(edit self) {
-  Shelf.break_job("supply off")
+  Shelf.break_job_with("supply off", "stuck")
   @expect_after("0:11111", :empty)
   @expect_after("10:11111", :mated, comes_up)
   @expect_after("20:00000", :locked, goes_down)
@@ -234,7 +240,8 @@ test "ejecting or closing doesn't unlock a slot" {
 }
 
 test "a failed reversal in a stage that stopped halfway locks the slot" {
-  for job in ["power good", "supply off"] { Shelf.break_job(job) }
+  Shelf.break_job("power good")
+  Shelf.break_job_with("supply off", "stuck")
   runs.keeping(() => {
     var handlers = paired_handlers()
     handlers.on(:power, () => work("power good"))
@@ -251,7 +258,7 @@ test "a failed reversal in a stage that stopped halfway locks the slot" {
 }
 
 test "an undo that fails as the slot is closed leaves it locked" {
-  Shelf.break_job("supply off")
+  Shelf.break_job_with("supply off", "stuck")
   closed = with_slot(debounce: 0ms, slot => {
     slot.expect_after("0:11110", :mating, "limiter on, read, supply on")
   })
@@ -465,7 +472,7 @@ test "an off time below zero acts as zero, and the longest doesn't pass at the e
 }
 
 test "an undo that fails in a restart locks the slot, and clearing it doesn't resume the restart" {
-  Shelf.break_job("supply off")
+  Shelf.break_job_with("supply off", "stuck")
   _ = with_slot(slot => {
     slot.expect_after("0:11111", :empty)
     slot.expect_after("10:11111", :mated, comes_up)
@@ -495,28 +502,11 @@ test "a cancel doesn't hold up a restart's unwind, but it uses up the one try" {
   expect closed == (:off, unwound_by(:abandoned))
 }
 
-// The same pairs as above, with other reversals.
-fn handlers_reversed_by(
-  take bus_down: Action,
-  take supply_off: Action,
-  take limiter_off: Action,
-) -> Handlers {
-  var handlers = Handlers.new(twelve_volts, () => {
-    work("read")
-    Shelf.voltage()
-  })
-
-  handlers.on_pair(:precharge, () => work("limiter on"), limiter_off)
-  handlers.on_pair(:power, () => work("supply on"), supply_off)
-  handlers.on_pair(:signals, () => work("bus up"), bus_down)
-  handlers
-}
-
 fn slow_to_reverse(time: Duration) -> Handlers {
   handlers_reversed_by(
-    () => work_after(time, "bus down"),
-    () => work_after(time, "supply off"),
-    () => work_after(time, "limiter off"),
+    () => work_or_skip_after(time, "bus down"),
+    () => work_or_skip_after(time, "supply off"),
+    () => work_or_skip_after(time, "limiter off"),
   )
 }
 
@@ -554,7 +544,7 @@ test "nor does it end the unwind of a stage that was interrupted" {
     var handlers = slow_to_reverse(200ms)
     handlers.on(:signals, () => {
       work("wait for link")
-      slow_work("link", 1h)
+      work_or_fail_after(1h, "link")
     })
 
     var slot = Slot.open(handlers, debounce: 0ms, stall_limit: 1s)
@@ -580,8 +570,8 @@ fn Slot.failed_undos(self) -> List<Text> {
 
 fn two_slow_reversals() -> Handlers {
   handlers_reversed_by(
-    () => work_after(3s, "bus down"),
-    () => work_after(3s, "supply off"),
+    () => work_or_skip_after(3s, "bus down"),
+    () => work_or_skip_after(3s, "supply off"),
     () => work("limiter off"),
   )
 }
@@ -610,9 +600,9 @@ test "the same reversals all work if there's no deadline" {
 test "a reversal that reaches a limit of its own, or gives itself longer, hasn't failed" {
   runs.keeping(() => {
     handlers = handlers_reversed_by(
-      () => tasks.limit_waits(10ms, () => work_after(1h, "bus down")),
-      () => work_after(4s, "supply off"),
-      () => tasks.uncanceled(10s, () => work_after(2s, "limiter off")),
+      () => tasks.limit_waits(10ms, () => work_or_skip_after(1h, "bus down")),
+      () => work_or_skip_after(4s, "supply off"),
+      () => tasks.uncanceled(10s, () => work_or_skip_after(2s, "limiter off")),
     )
 
     var slot = Slot.open(handlers, debounce: 0ms, stall_limit: 1s)
@@ -623,20 +613,11 @@ test "a reversal that reaches a limit of its own, or gives itself longer, hasn't
 }
 
 test "a reader that fails leaves the slot off, and the card isn't tried again" {
-  runs.keeping(() => {
-    var handlers = Handlers.new(twelve_volts, () => {
-      work("read")
-      fail Fault { reason: "no answer" }
-    })
-
-    handlers.on_pair(:precharge, () => work("limiter on"), () => work("limiter off"))
-    handlers.on_pair(:power, () => work("supply on"), () => work("supply off"))
-    handlers.on_pair(:signals, () => work("bus up"), () => work("bus down"))
-    var slot = Slot.open(handlers, debounce: 0ms, stall_limit: 1s)
+  Shelf.break_job_with("read", "no answer")
+  _ = with_slot(debounce: 0ms, slot => {
     slot.expect_after("0:11111", :off, "limiter on, read, limiter off")
     expect slot.cause() == "the precharge voltage couldn't be read: no answer"
     slot.expect_after("5000:11111", :off)
-    _ = slot.close()
   })
 }
 
@@ -652,7 +633,7 @@ test "a reversal that panics locks the slot, and the rest still run" {
 }
 
 test "a lock ends with its slot" {
-  Shelf.break_job("supply off")
+  Shelf.break_job_with("supply off", "stuck")
   runs.keeping(() => {
     handlers = paired_handlers()
     var first = Slot.open(handlers, debounce: 0ms, stall_limit: 1s)
@@ -695,8 +676,8 @@ test "past a deadline, a poll only brings a card up if it's given fresh time" {
 }
 
 test "after the 5 seconds, asking about the cancel or using up fresh time counts as out of time" {
-  Shelf.slow_down("bus down", 6s)
-  Shelf.slow_down("limiter off", 1h)
+  Shelf.linger_after("bus down", 6s)
+  Shelf.linger_after("limiter off", 1h)
   runs.keeping(() => {
     handlers = handlers_reversed_by(
       () => work("bus down"),
@@ -1038,8 +1019,8 @@ test "every pair of readings, each held until it settles, agrees with the model"
 }
 
 test "slots that share their handlers, and are polled at the same time, don't affect each other" {
-  Shelf.break_job("supply off")
-  Shelf.slow_down("limiter on", 5ms)
+  Shelf.break_job_with("supply off", "stuck")
+  Shelf.linger_after("limiter on", 5ms)
   scripts = ["0:11111 10:11111", "0:11110 10:11110 20:00000", "0:11100 10:11100 2000:11100"]
   closed = simulate(only: [], () => runs.keeping(() => {
     handlers = paired_handlers()
