@@ -1,29 +1,13 @@
 import runs
 import sim
 import tasks
+import ./fixtures/insertions { Extra, failed_undo, panicked, shelf_handlers, slide_in }
 import ./fixtures/interruptions { Interruption, interrupt_after }
 import ./fixtures/shelf {
   FakeShelf, Shelf, handlers_that_read, twelve_volts, work, work_or_fail_after, work_or_skip_after,
 }
 
 with Shelf = FakeShelf.new()
-
-// Handlers with one action and one undo for each stage.
-fn shelf_handlers() -> Handlers {
-  var handlers = handlers_that_read()
-  for stage in Stage.all {
-    handlers.on(stage, () => work(stage.name))
-    handlers.on_undo(stage, () => work("undo {stage.name}"))
-  }
-
-  handlers
-}
-
-fn slide_in(handlers: Handlers) -> Outcome {
-  var insertion = handlers.begin()
-  for stage in Stage.all { insertion.feed(:made(stage)) }
-  insertion.finish()
-}
 
 test "each stage's actions run as its contact makes" {
   runs.keeping(() => {
@@ -271,10 +255,6 @@ test "polling a mated card runs nothing, and doesn't read the voltage again" {
   })
 }
 
-fn failed_undo(stage: Stage, reason: Str) -> FailedUndo {
-  FailedUndo { stage, fault: Fault { reason } }
-}
-
 test "every undo that fails is reported, in the order that they ran" {
   for job in ["signals", "undo power", "undo fan", "undo relay", "undo ground"] {
     Shelf.break_job(job)
@@ -430,8 +410,6 @@ test "power stays off if the reader is interrupted while the voltage settles" {
   expect outcome == :unwound(:voltage_unreadable(Fault { reason: "interrupted" }), [])
   expect Shelf.take_jobs() == "undo precharge"
 }
-
-const panicked = Fault { reason: "the work panicked" }
 
 test "an action that panics unwinds the stages before it, and not its own" {
   sim.allow_panics(1)
@@ -606,282 +584,6 @@ test "a deadline on one event doesn't unwind the card, or hold up the next event
   })
 }
 
-// A handler that's added after those of `shelf_handlers`. Its jobs are named for its position.
-pub type Extra = action(Stage) | undo(Stage) | pair(Stage)
-
-pub fn handlers_with(extras: [Extra]) -> Handlers {
-  var handlers = shelf_handlers()
-  for at, extra in extras {
-    match extra {
-      :action(stage) => handlers.on(stage, () => work("extra {at}"))
-      :undo(stage) => handlers.on_undo(stage, () => work("extra {at}"))
-      :pair(stage) =>
-        handlers.on_pair(stage, () => work("extra {at}"), () => work("undo extra {at}"))
-    }
-  }
-
-  handlers
-}
-
-// A slow, plain version of the rules, which keeps a stack of the undos to run.
-pub data Model {
-  extras: List<Extra>,
-  broken: List<Text>,
-  buggy: List<Text>,
-  millivolts: Int,
-  hanging: Text?,
-  is_canceled: Bool = false,
-  made: Set<Stage> = Set(),
-  completed: Set<Stage> = Set(),
-  stack: List<(Stage, Text)> = [],
-  cause: Cause? = none,
-  failed_undos: List<FailedUndo> = [],
-  jobs: List<Text> = [],
-}
-
-// Returns the job's fault, if it has one.
-fn Model.attempt(edit self, job: Str) -> Fault? {
-  @jobs.push(job)
-  if @hanging == job { @is_canceled = true }
-  if @buggy.has(job) { panicked } else if @broken.has(job) { Fault { reason: job } } else { none }
-}
-
-// The stage's actions and undos, side by side, in the order that they were registered.
-fn Model.registered(self, stage: Stage) -> List<(Text?, Text?)> {
-  var jobs: List<(Text?, Text?)> = [("{stage.name}", none), (none, "undo {stage.name}")]
-  for at, extra in @extras {
-    if extra == :action(stage) { jobs.push(("extra {at}", none)) }
-    if extra == :undo(stage) { jobs.push((none, "extra {at}")) }
-    if extra == :pair(stage) { jobs.push(("extra {at}", "undo extra {at}")) }
-  }
-
-  jobs
-}
-
-pub fn Model.unwind(edit self, cause: Cause) {
-  if @cause is none { @cause = cause }
-  while @stack.pop() is some((stage, job)) {
-    // An undo that hangs is cut short, and has failed even if it then returns normally.
-    if @attempt(job) is some(fault) {
-      @failed_undos.push(FailedUndo { stage, fault })
-    } else if @hanging == job {
-      @failed_undos.push(failed_undo(stage, "it ran out of time"))
-    }
-  }
-}
-
-// Returns what stopped the stage from completing, if anything did.
-fn Model.run(edit self, stage: Stage) -> Cause? {
-  if stage is :power {
-    if @is_canceled { return :abandoned }
-    if @attempt("read") is some(fault) { return :voltage_unreadable(fault) }
-    if not (11_400 <= @millivolts <= 12_600) { return :out_of_tolerance(@millivolts) }
-  }
-
-  // A reversal goes on the stack as soon as its action has succeeded.
-  earlier_undos = @stack.size
-  for (action, undo) in @registered(stage) {
-    job = action else continue
-    if @is_canceled { return :abandoned }
-    if @attempt(job) is some(fault) { return :action_failed(stage, fault) }
-    if undo is some(reversal) { @stack.push((stage, reversal)) }
-  }
-
-  // Once the stage has completed, its own undos join them.
-  _ = @completed.add(stage)
-  @stack.truncate(earlier_undos)
-  for (_, undo) in @registered(stage) {
-    if undo is some(job) { @stack.push((stage, job)) }
-  }
-
-  none
-}
-
-pub fn Model.feed(edit self, event: Event) {
-  match event {
-    :made(stage) => _ = @made.add(stage)
-    :broke(stage) => if @made.has(stage) { @unwind(:pulled(stage)) }
-  }
-
-  for stage in [Stage.shield, :ground, :precharge, :power, :signals] {
-    if @cause is not none or not @made.has(stage) { return }
-    if @completed.has(stage) { continue }
-    if @run(stage) is some(cause) { @unwind(cause) }
-  }
-}
-
-pub fn Model.status(self) -> Status {
-  if @cause is not none { :unwound } else if @completed.size == 5 { :mated } else { :mating }
-}
-
-fn Model.finish(edit self) -> Outcome {
-  if @status() is :mating { @unwind(:abandoned) }
-  if @cause is some(cause) { :unwound(cause, @failed_undos) } else { :mated }
-}
-
-// Feeds the events to an insertion and to the model, and compares what they do after each one.
-// The controller calls `unwind` just after the event at `eject_at`, if there is one. The
-// `hanging` job, or the wait for the `hanging` event, lasts until the task is interrupted.
-fn compare_with_model(
-  events: [Event],
-  broken: [Text],
-  millivolts: Int,
-  extras: [Extra] = [],
-  eject_at: Int? = none,
-  buggy: [Text] = [],
-  hanging: Text? = none,
-) {
-  for job in broken { Shelf.break_job(job) }
-  for job in buggy { Shelf.add_bug(job) }
-  if hanging is some(job) { Shelf.linger_after(job, 1h) }
-  sim.allow_panics(buggy.size)
-  Shelf.set_voltage(millivolts)
-  runs.keeping(() => {
-    var insertion = handlers_with(extras).begin()
-    var model = Model { extras, broken, buggy, millivolts, hanging }
-    for at, event in events {
-      if hanging == "event {at}" {
-        _ = tasks.sleep(1h)
-        model.is_canceled = true
-      }
-
-      insertion.feed(event)
-      model.feed(event)
-      expect Shelf.take_jobs() == replace(edit model.jobs, []).join(", ")
-      expect insertion.status() == model.status()
-
-      if eject_at == at {
-        insertion.unwind()
-        model.unwind(:abandoned)
-        expect Shelf.take_jobs() == replace(edit model.jobs, []).join(", ")
-        expect insertion.status() == :unwound
-      }
-    }
-
-    expect insertion.finish() == model.finish()
-    expect Shelf.take_jobs() == model.jobs.join(", ")
-  })
-}
-
-type Position = Int where 0 <= it <= 12
-type Job = action(Stage) | undo(Stage) | reading | extra(Position) | reversal(Position)
-type Jobs = List<Job> where it.size <= 3
-type Millivolts = Int where 11_000 <= it <= 13_000
-
-fn Job.text(self) -> Text {
-  match self {
-    :action(stage) => "{stage.name}"
-    :undo(stage) => "undo {stage.name}"
-    :reading => "read"
-    :extra(at) => "extra {at}"
-    :reversal(at) => "undo extra {at}"
-  }
-}
-
-test "any events and failures agree with the model" (
-  first: List<Stage>,
-  rest: List<Event>,
-  broken: Jobs,
-  millivolts: Millivolts,
-) {
-  // Random events soon pull the card, so some contacts are made first.
-  compare_with_model(first.map(Event.made) + rest, broken.map(job => job.text()), millivolts)
-}
-
-test "any handlers, and an eject at any time, agree with the model" (
-  extras: List<Extra>,
-  broken: List<Job>,
-  rest: List<Event>,
-  eject_at: Position?,
-) {
-  events = Stage.all.map(Event.made) + rest
-  compare_with_model(events, broken.map(job => job.text()), 12_000, extras, eject_at)
-}
-
-test "any handlers that panic agree with the model" (
-  extras: List<Extra>,
-  broken: Jobs,
-  buggy: List<Job>,
-  rest: List<Event>,
-  eject_at: Position?,
-) {
-  events = Stage.all.map(Event.made) + rest
-  compare_with_model(
-    events,
-    broken.map(job => job.text()),
-    12_000,
-    extras,
-    eject_at,
-    buggy.map(job => job.text()),
-  )
-}
-
-test "a panic in any one or two handlers, of a card that's pulled, agrees with the model" {
-  jobs = Stage.all.map(Job.action) + Stage.all.map(Job.undo) + [Job.reading]
-  events = Stage.all.map(Event.made) + [Event.broke(:signals)]
-  compare_with_model(events, [], 12_000, buggy: [each(jobs).text(), each(jobs).text()])
-}
-
-// Any three handlers for one stage.
-fn each_mix(stage: Stage) -> List<Extra> {
-  List.filled_by(3, _ => each(Extra.action(stage), :undo(stage), :pair(stage)))
-}
-
-test "any mix of handlers, in a stage that stops at any of them, agrees with the model" {
-  extras = each_mix(each(Stage.shield, :power))
-  stop = "extra {each(0..3)}"
-  events = Stage.all.map(Event.made) + [Event.broke(:signals)]
-  if each(true, false) {
-    compare_with_model(events, [stop, "undo extra 1"], 12_000, extras)
-  } else {
-    compare_with_model(events, [], 12_000, extras, buggy: [stop, "undo extra 1"])
-  }
-}
-
-type Hang = job(Job) | event(Position)
-
-fn Hang.text(self) -> Text {
-  match self {
-    :job(job) => job.text()
-    :event(at) => "event {at}"
-  }
-}
-
-test "any handlers, in a task that's interrupted at any point, agree with the model" (
-  extras: List<Extra>,
-  broken: Jobs,
-  buggy: Jobs,
-  first: List<Stage>,
-  rest: List<Event>,
-  millivolts: Millivolts,
-  hang: Hang,
-  interruption: Interruption,
-) {
-  interrupt_after(
-    10m,
-    interruption,
-    () => compare_with_model(
-      (first + Stage.all).map(Event.made) + rest,
-      broken.map(job => job.text()),
-      millivolts,
-      extras,
-      buggy: buggy.map(job => job.text()),
-      hanging: hang.text(),
-    ),
-  )
-}
-
-test "an interruption at each job or event, of a card that's pulled, agrees with the model" {
-  jobs = Stage.all.map(Job.action) + [Job.reading, :extra(0), :extra(2), :reversal(0)]
-  hanging = each(jobs.map(Hang.job) + List.filled_by(6, at => Hang.event(at))).text()
-  extras = [Extra.pair(:power), :undo(:power), :pair(:power)]
-  events = Stage.all.map(Event.made) + [Event.broke(:signals)]
-  broken = each("", hanging)
-  interrupt_after(10m, each(Interruption.all), () => {
-    compare_with_model(events, [broken], 12_000, extras, hanging: hanging)
-  })
-}
-
 // Handlers that all wait before they do their jobs. Each stage begins with a pair.
 fn waiting_handlers(extras: [Extra]) -> Handlers {
   var handlers = Handlers.new(twelve_volts, () => 12_000)
@@ -900,15 +602,17 @@ fn waiting_handlers(extras: [Extra]) -> Handlers {
   handlers
 }
 
-type Millis = Int where 0 <= it <= 200
+type ExtraPosition = Int where 0 <= it <= 12
+type InterruptionMillis = Int where 0 <= it <= 200
+type StopMillis = Int where 0 <= it <= 12
 
 test "any unwind that begins runs to its end, whenever a limit is to stop the controller" (
   extras: List<Extra>,
-  broken: Position?,
+  broken: ExtraPosition?,
   is_pulled: Bool,
   interruption: Interruption,
-  interrupted_at: Millis,
-  stopped_after: Position,
+  interrupted_at: InterruptionMillis,
+  stopped_after: StopMillis,
 ) {
   sim.set_max_delay(0ms)
   if broken is some(at) { Shelf.break_job("extra {at}") }
@@ -1018,23 +722,6 @@ test "no action starts after a cancel, whichever order the tasks run in" {
   jobs = Shelf.take_jobs().split_text(", ").list()
   canceled_at = jobs.find("cancel") else panic("the other task always ends")
   expect jobs[canceled_at + 1..].all(job => job.starts_with("undo"))
-}
-
-test "a pull at any depth, with any one failure, agrees with the model" {
-  stages = Stage.all.first_items(each(0..=5))
-  made = if each(true, false) { stages.list() } else { stages.reversed() }
-  events = made.map(Event.made) + [Event.broke(each(Stage.all))] + Stage.all.map(Event.made)
-  broken = each("", "shield", "ground", "precharge", "read", "power", "signals", "undo ground")
-  compare_with_model(events, [broken], each(12_000, 0))
-}
-
-test "any set of failed undos, after an eject at any depth, agrees with the model" {
-  var broken = List<Text>()
-  for stage in Stage.all {
-    if each(false, true) { broken.push("undo {stage.name}") }
-  }
-
-  compare_with_model(Stage.all.map(Event.made), broken, 12_000, eject_at: each(0..5))
 }
 
 test "slots that mate at the same time don't affect each other" {

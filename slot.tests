@@ -7,7 +7,9 @@ import ./fixtures/interruptions { Interruption, interrupt_after }
 import ./fixtures/shelf {
   FakeShelf, Shelf, handlers_that_read, work, work_or_fail_after, work_or_skip_after,
 }
-import ./hotplug { Action, Extra, Fault, Model, handlers_with }
+import ./fixtures/insertions { Extra, handlers_with }
+import ./hotplug { Action, Fault }
+import ./models/insertion_model { InsertionModel }
 
 with Shelf = FakeShelf.new()
 
@@ -746,15 +748,15 @@ type SlotModel {
   stall_limit: Duration,
   samples: List<Sample> = [],
   state: SlotState = :empty,
-  card: Model = new_card(),
+  card: InsertionModel = new_card(),
   last_made_at: Duration = 0s,
   latest_unwind: Unwind? = none,
   off_time: Duration = 0s,
   samples_before_restart: Size = 0,
 }
 
-fn new_card() -> Model {
-  Model { extras, broken: [], buggy: [], millivolts: 12_000, hanging: none }
+fn new_card() -> InsertionModel {
+  InsertionModel { extras, broken: [], buggy: [], millivolts: 12_000, hanging: none }
 }
 
 // Whether the reading has held in every sample since one that's at least the debounce time old.
