@@ -158,7 +158,7 @@ test "undos can wait for nearly 5 seconds after a cancel or a deadline" {
   expect Shelf.take_jobs() == "undo power, undo precharge, undo ground, undo shield, undo lamp"
 }
 
-test "the undos share those 5 seconds, and the rest still run once they're up" {
+test "the undos share 5 seconds after a cancel, and the rest still run once they're up" {
   interruption = each(Interruption.all)
   start = Clock.monotonic()
   outcome = runs.keeping(() => slide_in_interrupted(hanging_handlers(2s), interruption))

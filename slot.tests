@@ -1,3 +1,4 @@
+// Examples of a slot. A sample is written as its time in ms, and a digit for each contact.
 import random
 import runs
 import sim
@@ -10,6 +11,8 @@ import ./fixtures/shelf {
 import ./hotplug { Action, Fault }
 
 with Shelf = FakeShelf.new()
+
+// ---- Helpers ----
 
 // A pair each for precharge, power and signals. The reversals are given in the order that they run.
 fn handlers_reversed_by(
@@ -52,11 +55,23 @@ fn Slot.expect_after(edit self, samples: Str, state: SlotState, calls: Str = "")
   }
 }
 
+fn Slot.expect_restart(edit self, off_time: Duration, state: SlotState, calls: Str = "") {
+  @restart(off_time)
+  expect (@state(), Shelf.take_jobs()) == (state, "{calls}")
+}
+
 fn Slot.cause(self) -> Text {
   if @latest_unwind is some(unwind) { "{unwind.cause}" } else { "" }
 }
 
+fn Slot.failed_undos(self) -> List<Text> {
+  unwind = @latest_unwind else return []
+  unwind.failed_undos.map(failed => "{failed}")
+}
+
 fn unwound_by(cause: Cause) -> Unwind { Unwind { cause, failed_undos: [] } }
+
+// ---- Cards that come and go ----
 
 test "a card whose contacts bounce comes up as each one settles" {
   closed = with_slot(slot => {
@@ -122,6 +137,15 @@ test "the sample that showed a pull counts toward the slot's being empty" {
   })
 }
 
+test "a contact that makes out of order begins a card, which can be pulled" {
+  _ = with_slot(slot => {
+    slot.expect_after("0:00010", :empty)
+    slot.expect_after("10:00010", :mating)
+    slot.expect_after("11:00000", :off)
+    expect slot.cause() == "the power contact broke"
+  })
+}
+
 test "a card that failed isn't powered again while it's still seated" {
   Shelf.break_job("bus up")
   _ = with_slot(slot => {
@@ -132,14 +156,51 @@ test "a card that failed isn't powered again while it's still seated" {
   })
 }
 
-test "a contact that makes out of order begins a card, which can be pulled" {
-  _ = with_slot(slot => {
-    slot.expect_after("0:00010", :empty)
-    slot.expect_after("10:00010", :mating)
-    slot.expect_after("11:00000", :off)
-    expect slot.cause() == "the power contact broke"
+test "a reader that fails leaves the slot off, and the card isn't tried again" {
+  Shelf.break_job_with("read", "no answer")
+  _ = with_slot(debounce: 0ms, slot => {
+    slot.expect_after("0:11111", :off, "limiter on, read, limiter off")
+    expect slot.cause() == "the precharge voltage couldn't be read: no answer"
+    slot.expect_after("5000:11111", :off)
   })
 }
+
+test "a thousand good cards, with up to 5 ms of bounce, each come up and go down once" {
+  var rng = random.new(1), time = 0ms
+  _ = with_slot(slot => {
+    for _ in 0..1_000 {
+      // Each contact changes 3 ms after the one before it, and reads at random for the next 5.
+      for is_going_in in [true, false] {
+        for ms in 0..30 {
+          closed = closed_where(at => {
+            age = ms - 3 * if is_going_in { at } else { 4 - at }
+            if 0 <= age < 5 { rng.below(2) == 0 } else { (age >= 5) == is_going_in }
+          })
+
+          time += 1ms
+          slot.poll(Sample { time, closed })
+        }
+
+        expect (slot.state(), Shelf.take_jobs())
+          == if is_going_in { (SlotState.mated, "{comes_up}") } else { (:empty, "{goes_down}") }
+      }
+    }
+  })
+}
+
+test "polling a mated card allocates nothing, however many samples there are" {
+  _ = with_slot(slot => {
+    slot.expect_after("0:11111", :empty)
+    slot.expect_after("10:11111", :mated, comes_up)
+    allocated = sim.bytes_allocated(() => {
+      for ms in 11..10_000 { slot.poll(Sample { time: ms * 1ms, closed: [true; 5] }) }
+    })
+
+    expect allocated == 0
+  })
+}
+
+// ---- Ejecting and closing ----
 
 test "closing unwinds a mating card, and does nothing to an empty slot" {
   expect with_slot(slot => slot.expect_after("0:11111", :empty)) == (:empty, none)
@@ -147,18 +208,6 @@ test "closing unwinds a mating card, and does nothing to an empty slot" {
 
   closed = with_slot(debounce: 0ms, slot => slot.expect_after("0:11100", :mating, "limiter on"))
   expect closed == (:off, unwound_by(:abandoned)) and Shelf.take_jobs() == "limiter off"
-}
-
-test "a slot keeps the handlers that it was opened with, for every card" {
-  runs.keeping(() => {
-    var handlers = paired_handlers()
-    var slot = Slot.open(handlers, debounce: 0ms, stall_limit: 1s)
-    handlers.on(:shield, () => work("lamp"))
-    slot.expect_after("0:11111", :mated, comes_up)
-    slot.expect_after("1:00000", :empty, goes_down)
-    slot.expect_after("2:11111", :mated, comes_up)
-    _ = slot.close()
-  })
 }
 
 test "with no debounce time, a card comes up at once, and can be ejected or closed on" {
@@ -193,6 +242,8 @@ test "ejecting unwinds a mating card, and does nothing to a slot that's empty or
 
   expect closed == (:off, unwound_by(:pulled(:shield))) and Shelf.take_jobs() == ""
 }
+
+// ---- Locks ----
 
 const stuck = FailedUndo { stage: :power, fault: Fault { reason: "stuck" } }
 
@@ -257,6 +308,17 @@ test "a failed reversal in a stage that stopped halfway locks the slot" {
   })
 }
 
+test "a reversal that panics locks the slot, and the rest still run" {
+  sim.allow_panics(1)
+  Shelf.add_bug("supply off")
+  _ = with_slot(debounce: 0ms, slot => {
+    slot.expect_after("0:11111", :mated, comes_up)
+    slot.expect_after("10:11110", :locked, goes_down)
+    expect slot.cause() == "the signals contact broke"
+    expect slot.failed_undos() == ["a power undo failed: the work panicked"]
+  })
+}
+
 test "an undo that fails as the slot is closed leaves it locked" {
   Shelf.break_job_with("supply off", "stuck")
   closed = with_slot(debounce: 0ms, slot => {
@@ -277,6 +339,25 @@ test "clearing does nothing to a slot that isn't locked" {
     }
   })
 }
+
+test "a lock ends with its slot" {
+  Shelf.break_job_with("supply off", "stuck")
+  runs.keeping(() => {
+    handlers = paired_handlers()
+    var first = Slot.open(handlers, debounce: 0ms, stall_limit: 1s)
+    first.expect_after("0:11111", :mated, comes_up)
+    first.eject()
+    expect first.close() == (:locked, Unwind { cause: :abandoned, failed_undos: [stuck] })
+    expect Shelf.take_jobs() == goes_down
+
+    var second = Slot.open(handlers, debounce: 0ms, stall_limit: 1s)
+    expect second.state() == :empty and second.latest_unwind is none
+    second.expect_after("10:11111", :mated, comes_up)
+    _ = second.close()
+  })
+}
+
+// ---- Stalls ----
 
 test "a card that rests halfway in is unwound at the stall limit" {
   _ = with_slot(slot => {
@@ -342,17 +423,14 @@ test "a pull or a failure is the cause, in a sample that would also be a stall" 
   })
 }
 
+// ---- Restarts ----
+
 // Brings a card up, and restarts it.
 fn Slot.restart_mated(edit self, off_time: Duration) {
   @expect_after("0:11111", :empty)
   @expect_after("10:11111", :mated, comes_up)
   @expect_restart(off_time, :restarting, goes_down)
   expect @cause() == "the controller restarted the card"
-}
-
-fn Slot.expect_restart(edit self, off_time: Duration, state: SlotState, calls: Str = "") {
-  @restart(off_time)
-  expect (@state(), Shelf.take_jobs()) == (state, "{calls}")
 }
 
 test "a restart cycles a mated card's power, with the off time counted from the next sample" {
@@ -428,6 +506,19 @@ test "ejecting or closing calls a restart off" {
   expect closed == (:off, unwound_by(:restarted)) and Shelf.take_jobs() == ""
 }
 
+test "an off time ends with its restart" {
+  _ = with_slot(debounce: 0ms, slot => {
+    slot.expect_after("0:11111", :mated, comes_up)
+    slot.expect_restart(1h, :restarting, goes_down)
+    slot.expect_after("10:11111", :restarting)
+    slot.eject()
+    slot.expect_restart(100ms, :restarting)
+    slot.expect_after("20:11111 119:11111", :restarting)
+    slot.expect_after("120:11111", :mated, comes_up)
+    expect slot.cause() == "the controller restarted the card"
+  })
+}
+
 test "a restart does nothing unless the card is seated" {
   _ = with_slot(slot => {
     slot.expect_restart(0ms, :empty)
@@ -487,6 +578,21 @@ test "an undo that fails in a restart locks the slot, and clearing it doesn't re
   })
 }
 
+// ---- Cancels and deadlines ----
+
+test "past a deadline, a poll only brings a card up if it's given fresh time" {
+  tasks.limit_waits(0s, () => {
+    _ = with_slot(debounce: 0ms, slot => {
+      tasks.uncanceled(10s, () => slot.expect_after("0:11111", :mated, comes_up))
+    })
+
+    _ = with_slot(debounce: 0ms, slot => {
+      slot.expect_after("0:11111", :off)
+      expect slot.cause() == "the controller gave up on the card"
+    })
+  })
+}
+
 test "a cancel doesn't hold up a restart's unwind, but it uses up the one try" {
   closed = with_slot(debounce: 0ms, slot => {
     slot.expect_after("0:11111", :mated, comes_up)
@@ -501,6 +607,86 @@ test "a cancel doesn't hold up a restart's unwind, but it uses up the one try" {
 
   expect closed == (:off, unwound_by(:abandoned))
 }
+
+// Brings a card up, and ejects it just as a deadline passes, or with none.
+fn Slot.eject_mated(edit self, time_left: Duration) {
+  sim.set_max_delay(0ms)
+  @expect_after("0:11111", :mated, comes_up)
+  tasks.limit_waits(time_left, () => @eject())
+  expect @cause() == "the controller gave up on the card"
+}
+
+fn two_slow_reversals() -> Handlers {
+  handlers_reversed_by(
+    () => work_or_skip_after(3s, "bus down"),
+    () => work_or_skip_after(3s, "supply off"),
+    () => work("limiter off"),
+  )
+}
+
+test "a reversal that's cut short by the end of the 5 seconds locks the slot" {
+  runs.keeping(() => {
+    var slot = Slot.open(two_slow_reversals(), debounce: 0ms, stall_limit: 1s)
+    slot.eject_mated(time_left: 0s)
+    expect (slot.state(), Shelf.take_jobs()) == (:locked, "bus down, limiter off")
+    expect slot.failed_undos() == ["a power undo failed: it ran out of time"]
+    slot.expect_restart(0ms, :locked)
+    slot.expect_after("10000:11111", :locked)
+    _ = slot.close()
+  })
+}
+
+test "reversals that take over 5 seconds in all work if there's no deadline" {
+  runs.keeping(() => {
+    var slot = Slot.open(two_slow_reversals(), debounce: 0ms, stall_limit: 1s)
+    slot.eject_mated(time_left: forever)
+    expect (slot.state(), Shelf.take_jobs()) == (:off, "{goes_down}")
+    expect slot.close() == (:off, unwound_by(:abandoned))
+  })
+}
+
+test "a reversal that reaches a limit of its own, or gives itself longer, hasn't failed" {
+  runs.keeping(() => {
+    handlers = handlers_reversed_by(
+      () => tasks.limit_waits(10ms, () => work_or_skip_after(1h, "bus down")),
+      () => work_or_skip_after(4s, "supply off"),
+      () => tasks.uncanceled(10s, () => work_or_skip_after(2s, "limiter off")),
+    )
+
+    var slot = Slot.open(handlers, debounce: 0ms, stall_limit: 1s)
+    slot.eject_mated(time_left: 0s)
+    expect (slot.state(), Shelf.take_jobs()) == (:off, "supply off, limiter off")
+    expect slot.close() == (:off, unwound_by(:abandoned))
+  })
+}
+
+test "after the 5 seconds, asking about the cancel or using up fresh time counts as out of time" {
+  Shelf.linger_after("bus down", 6s)
+  Shelf.linger_after("limiter off", 1h)
+  runs.keeping(() => {
+    handlers = handlers_reversed_by(
+      () => work("bus down"),
+      () => {
+        work("supply off")
+        _ = tasks.is_canceled()
+      },
+      () => tasks.uncanceled(10ms, () => work("limiter off")),
+    )
+
+    var slot = Slot.open(handlers, debounce: 0ms, stall_limit: 1s)
+    slot.eject_mated(time_left: 0s)
+    expect (slot.state(), Shelf.take_jobs()) == (:locked, "{goes_down}")
+    expect slot.failed_undos() == [
+      "a signals undo failed: it ran out of time",
+      "a power undo failed: it ran out of time",
+      "a precharge undo failed: it ran out of time",
+    ]
+
+    _ = slot.close()
+  })
+}
+
+// ---- A limit that stops the controller ----
 
 fn slow_to_reverse(time: Duration) -> Handlers {
   handlers_reversed_by(
@@ -539,7 +725,7 @@ test "a limit that stops the controller doesn't end an eject, a pull or a restar
   expect Shelf.take_jobs() == "{comes_up}, {goes_down}"
 }
 
-test "nor does it end the unwind of a stage that was interrupted" {
+test "a limit that stops the controller doesn't end the unwind of a stage that was interrupted" {
   under_stop_limit(() => runs.keeping(() => {
     var handlers = slow_to_reverse(200ms)
     handlers.on(:signals, () => {
@@ -555,184 +741,17 @@ test "nor does it end the unwind of a stage that was interrupted" {
   expect Shelf.take_jobs() == "{comes_up}, wait for link, {goes_down}"
 }
 
-// Brings a card up, and ejects it just as a deadline passes, or with none.
-fn Slot.eject_mated(edit self, time_left: Duration) {
-  sim.set_max_delay(0ms)
-  @expect_after("0:11111", :mated, comes_up)
-  tasks.limit_waits(time_left, () => @eject())
-  expect @cause() == "the controller gave up on the card"
-}
+// ---- Sharing handlers ----
 
-fn Slot.failed_undos(self) -> List<Text> {
-  unwind = @latest_unwind else return []
-  unwind.failed_undos.map(failed => "{failed}")
-}
-
-fn two_slow_reversals() -> Handlers {
-  handlers_reversed_by(
-    () => work_or_skip_after(3s, "bus down"),
-    () => work_or_skip_after(3s, "supply off"),
-    () => work("limiter off"),
-  )
-}
-
-test "a reversal that's cut short by the end of the 5 seconds locks the slot" {
+test "a slot keeps the handlers that it was opened with, for every card" {
   runs.keeping(() => {
-    var slot = Slot.open(two_slow_reversals(), debounce: 0ms, stall_limit: 1s)
-    slot.eject_mated(time_left: 0s)
-    expect (slot.state(), Shelf.take_jobs()) == (:locked, "bus down, limiter off")
-    expect slot.failed_undos() == ["a power undo failed: it ran out of time"]
-    slot.expect_restart(0ms, :locked)
-    slot.expect_after("10000:11111", :locked)
-    _ = slot.close()
-  })
-}
-
-test "the same reversals all work if there's no deadline" {
-  runs.keeping(() => {
-    var slot = Slot.open(two_slow_reversals(), debounce: 0ms, stall_limit: 1s)
-    slot.eject_mated(time_left: forever)
-    expect (slot.state(), Shelf.take_jobs()) == (:off, "{goes_down}")
-    expect slot.close() == (:off, unwound_by(:abandoned))
-  })
-}
-
-test "a reversal that reaches a limit of its own, or gives itself longer, hasn't failed" {
-  runs.keeping(() => {
-    handlers = handlers_reversed_by(
-      () => tasks.limit_waits(10ms, () => work_or_skip_after(1h, "bus down")),
-      () => work_or_skip_after(4s, "supply off"),
-      () => tasks.uncanceled(10s, () => work_or_skip_after(2s, "limiter off")),
-    )
-
+    var handlers = paired_handlers()
     var slot = Slot.open(handlers, debounce: 0ms, stall_limit: 1s)
-    slot.eject_mated(time_left: 0s)
-    expect (slot.state(), Shelf.take_jobs()) == (:off, "supply off, limiter off")
-    expect slot.close() == (:off, unwound_by(:abandoned))
-  })
-}
-
-test "a reader that fails leaves the slot off, and the card isn't tried again" {
-  Shelf.break_job_with("read", "no answer")
-  _ = with_slot(debounce: 0ms, slot => {
-    slot.expect_after("0:11111", :off, "limiter on, read, limiter off")
-    expect slot.cause() == "the precharge voltage couldn't be read: no answer"
-    slot.expect_after("5000:11111", :off)
-  })
-}
-
-test "a reversal that panics locks the slot, and the rest still run" {
-  sim.allow_panics(1)
-  Shelf.add_bug("supply off")
-  _ = with_slot(debounce: 0ms, slot => {
+    handlers.on(:shield, () => work("lamp"))
     slot.expect_after("0:11111", :mated, comes_up)
-    slot.expect_after("10:11110", :locked, goes_down)
-    expect slot.cause() == "the signals contact broke"
-    expect slot.failed_undos() == ["a power undo failed: the work panicked"]
-  })
-}
-
-test "a lock ends with its slot" {
-  Shelf.break_job_with("supply off", "stuck")
-  runs.keeping(() => {
-    handlers = paired_handlers()
-    var first = Slot.open(handlers, debounce: 0ms, stall_limit: 1s)
-    first.expect_after("0:11111", :mated, comes_up)
-    first.eject()
-    expect first.close() == (:locked, Unwind { cause: :abandoned, failed_undos: [stuck] })
-    expect Shelf.take_jobs() == goes_down
-
-    var second = Slot.open(handlers, debounce: 0ms, stall_limit: 1s)
-    expect second.state() == :empty and second.latest_unwind is none
-    second.expect_after("10:11111", :mated, comes_up)
-    _ = second.close()
-  })
-}
-
-test "an off time ends with its restart" {
-  _ = with_slot(debounce: 0ms, slot => {
-    slot.expect_after("0:11111", :mated, comes_up)
-    slot.expect_restart(1h, :restarting, goes_down)
-    slot.expect_after("10:11111", :restarting)
-    slot.eject()
-    slot.expect_restart(100ms, :restarting)
-    slot.expect_after("20:11111 119:11111", :restarting)
-    slot.expect_after("120:11111", :mated, comes_up)
-    expect slot.cause() == "the controller restarted the card"
-  })
-}
-
-test "past a deadline, a poll only brings a card up if it's given fresh time" {
-  tasks.limit_waits(0s, () => {
-    _ = with_slot(debounce: 0ms, slot => {
-      tasks.uncanceled(10s, () => slot.expect_after("0:11111", :mated, comes_up))
-    })
-
-    _ = with_slot(debounce: 0ms, slot => {
-      slot.expect_after("0:11111", :off)
-      expect slot.cause() == "the controller gave up on the card"
-    })
-  })
-}
-
-test "after the 5 seconds, asking about the cancel or using up fresh time counts as out of time" {
-  Shelf.linger_after("bus down", 6s)
-  Shelf.linger_after("limiter off", 1h)
-  runs.keeping(() => {
-    handlers = handlers_reversed_by(
-      () => work("bus down"),
-      () => {
-        work("supply off")
-        _ = tasks.is_canceled()
-      },
-      () => tasks.uncanceled(10ms, () => work("limiter off")),
-    )
-
-    var slot = Slot.open(handlers, debounce: 0ms, stall_limit: 1s)
-    slot.eject_mated(time_left: 0s)
-    expect (slot.state(), Shelf.take_jobs()) == (:locked, "{goes_down}")
-    expect slot.failed_undos() == [
-      "a signals undo failed: it ran out of time",
-      "a power undo failed: it ran out of time",
-      "a precharge undo failed: it ran out of time",
-    ]
-
+    slot.expect_after("1:00000", :empty, goes_down)
+    slot.expect_after("2:11111", :mated, comes_up)
     _ = slot.close()
-  })
-}
-
-test "a thousand good cards, with up to 5 ms of bounce, each come up and go down once" {
-  var rng = random.new(1), time = 0ms
-  _ = with_slot(slot => {
-    for _ in 0..1_000 {
-      // Each contact changes 3 ms after the one before it, and reads at random for the next 5.
-      for is_going_in in [true, false] {
-        for ms in 0..30 {
-          closed = closed_where(at => {
-            age = ms - 3 * if is_going_in { at } else { 4 - at }
-            if 0 <= age < 5 { rng.below(2) == 0 } else { (age >= 5) == is_going_in }
-          })
-
-          time += 1ms
-          slot.poll(Sample { time, closed })
-        }
-
-        expect (slot.state(), Shelf.take_jobs())
-          == if is_going_in { (SlotState.mated, "{comes_up}") } else { (:empty, "{goes_down}") }
-      }
-    }
-  })
-}
-
-test "polling a mated card allocates nothing, however many samples there are" {
-  _ = with_slot(slot => {
-    slot.expect_after("0:11111", :empty)
-    slot.expect_after("10:11111", :mated, comes_up)
-    allocated = sim.bytes_allocated(() => {
-      for ms in 11..10_000 { slot.poll(Sample { time: ms * 1ms, closed: [true; 5] }) }
-    })
-
-    expect allocated == 0
   })
 }
 
