@@ -1,8 +1,9 @@
 // Only the built program shows when the runtime really stops a task under `stop_after_cancel`. This
 // checks that it doesn't between a halfway stage's reversal and the earlier stages' undos.
-import hotplug { Fault, Handlers, Stage, Tolerance }
+import hotplug { Fault }
 import runs
 import tasks
+import ./common { empty_handlers, slide_in }
 
 shared port Done = Jobs { add, all }
 
@@ -17,8 +18,7 @@ fn after_a_wait(name: Str) {
 
 fn controller() {
   runs.keeping(() => {
-    tolerance = Tolerance { target_millivolts: 12_000, margin_millivolts: 600 }
-    var handlers = Handlers.new(tolerance, () => 12_000)
+    var handlers = empty_handlers()
     handlers.on_pair(:precharge, () => {}, () => after_a_wait("limiter off"))
     handlers.on_pair(:power, () => {}, () => after_a_wait("supply off"))
     handlers.on_pair(:signals, () => {}, () => after_a_wait("bus down"))
@@ -26,9 +26,7 @@ fn controller() {
       if tasks.sleep(1h) is not :woke { fail Fault { reason: "no link" } }
     })
 
-    var insertion = handlers.begin()
-    for stage in Stage.all { insertion.feed(:made(stage)) }
-    _ = insertion.finish()
+    _ = slide_in(handlers).finish()
   })
 }
 

@@ -1,18 +1,13 @@
 // Time doesn't pass in the simulator for an action that blocks. This checks that when one has used
 // up the undos' 5 seconds, each reversal that then tries to wait is reported, and locks the slot.
-import hotplug { Fault, Handlers, Sample, Slot, Tolerance }
+import hotplug { Fault, Sample }
 import runs
 import tasks
-
-fn block_for(time: Duration) {
-  start = Clock.monotonic()
-  while Clock.monotonic() - start < time {}
-}
+import ./common { block_for, empty_handlers, open_slot }
 
 fn expect_locked(supply_can_stick: Bool, failed_undos: [Text]) {
   runs.keeping(() => {
-    tolerance = Tolerance { target_millivolts: 12_000, margin_millivolts: 600 }
-    var handlers = Handlers.new(tolerance, () => 11_900)
+    var handlers = empty_handlers()
     handlers.on_pair(:precharge, () => {}, () => { _ = tasks.sleep(20ms) })
     handlers.on_pair(
       :power,
@@ -23,7 +18,7 @@ fn expect_locked(supply_can_stick: Bool, failed_undos: [Text]) {
     )
     handlers.on_pair(:signals, () => panic("it's too late"), () => { _ = tasks.sleep(20ms) })
 
-    var slot = Slot.open(handlers, debounce: 0ms, stall_limit: 1s)
+    var slot = open_slot(handlers)
     tasks.limit_waits(50ms, () => slot.poll(Sample { time: 0ms, closed: [true; 5] }))
     (:locked, some(unwind)) = slot.close() else panic("the slot has to be locked")
     if unwind.cause != :abandoned { panic("no action starts after the deadline") }

@@ -1,14 +1,14 @@
 // The runtime stops a task that tries 1,000 waits after its time for cleanup is up, which the
 // simulator doesn't count in the same way. This checks that the last undo runs all the same.
-import hotplug { Fault, Handlers, Stage, Tolerance }
+import hotplug { Fault }
 import runs
 import tasks
+import ./common { empty_handlers, slide_in }
 
 // Ejects a card in a unit of work that's about to pass its deadline, and returns the faults.
 fn eject_late(signals_undos: Int, undo_retries: Int) -> List<Text> {
-  tolerance = Tolerance { target_millivolts: 12_000, margin_millivolts: 600 }
   tasks.isolated(() => runs.keeping(() => {
-    var handlers = Handlers.new(tolerance, () => 12_000)
+    var handlers = empty_handlers()
     handlers.on_undo(:power, () => fail Fault { reason: "the last undo ran" })
     for _ in 0..signals_undos {
       handlers.on_undo(:signals, () => {
@@ -16,8 +16,7 @@ fn eject_late(signals_undos: Int, undo_retries: Int) -> List<Text> {
       })
     }
 
-    var insertion = handlers.begin()
-    for stage in Stage.all { insertion.feed(:made(stage)) }
+    var insertion = slide_in(handlers)
     tasks.limit_waits(10ms, () => insertion.unwind())
     match insertion.finish() {
       :mated => panic("an ejected card is unwound")
