@@ -1,7 +1,13 @@
 // The setup that the programs here share. They run on the real runtime, and not in the simulator.
-import hotplug { Handlers, Insertion, Slot, Stage, Tolerance }
+import hotplug { Handlers, Insertion, Sample, Slot, Stage, Tolerance }
 
 pub const twelve_volts = Tolerance { target_millivolts: 12_000, margin_millivolts: 600 }
+pub const up_to_precharge = Sample { time: 0ms, closed: [true, true, true, false, false] }
+pub const seated = Sample { time: 1ms, closed: [true; 5] }
+
+// The runtime stops a task that tries 1,000 waits after its time for cleanup is up. This is enough
+// slots for one such wait in each to add up to that.
+pub const big_shelf_size = 1_500
 
 // Handlers with nothing but a reader, whose voltage is good.
 pub fn empty_handlers() -> Handlers { Handlers.new(twelve_volts, () => 11_900) }
