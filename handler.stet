@@ -29,19 +29,23 @@ pub fn Handler.run(self) -> R fails Fault | Canceled {
   })
 }
 
-// The same, but the code still starts, and can still wait, after a cancel or a deadline. It has
-// failed if the time for that runs out and cuts a wait short, whatever it goes on to return.
+// The same for an undo, which has to start even after a cancel or a deadline. The caller has to be
+// in a cleanup, as an unwind is, since that's what lets this start a task and wait for it.
 pub fn Handler.run_as_cleanup(self) -> R fails Fault {
-  // The runtime stops a canceled task that keeps trying to wait. The outer cleanup keeps that from
-  // happening to the whole unwind, and the inner one has it happen to a handler that won't give up.
-  as_cleanup(() => fail_if_stopped(() => as_cleanup(() => {
-    // `within` doesn't see into a cleanup, so it has to be innermost.
-    :whole(value) = tasks.within(forever, () => @code())
-      else fail Fault { reason: "it ran out of time" }
-    value
-  })))
+  // Without a cleanup of its own, the new task wouldn't be stopped for retrying its waits after the
+  // time is up. So an undo that won't give up would hold back all the rest.
+  fail_if_stopped(() => as_cleanup(() => @fail_if_out_of_time()))
 }
 
+// The code has failed if the time for cleanup runs out and cuts a wait short, whatever it goes on
+// to return. `within` doesn't see into a cleanup, so none may come between it and the code.
+fn Handler.fail_if_out_of_time(self) -> R fails Fault {
+  :whole(value) = tasks.within(forever, () => @code())
+    else fail Fault { reason: "it ran out of time" }
+  value
+}
+
+// Runs the work in a task of its own, so that a panic ends only that task.
 fn fail_if_stopped<R: Copy + Owned, E: Copy>(work: concurrent fn() -> R fails E) -> R
     fails E | Fault {
   tasks.isolated(work) catch tasks.StopReport(report) { fail Fault { reason: "{report}" } }

@@ -22,6 +22,9 @@ claim never uses Handlers.run_stage except [Insertion.feed, Insertion.unwind_for
 claim never uses Handlers.undo_stage except [Insertion.feed, Insertion.unwind_for]
 claim never uses Handlers.read_voltage except [Insertion.feed, Insertion.unwind_for]
 
+// An undo relies on the cleanup that `advance` puts around an unwind.
+claim never uses Handlers.run_undo except [advance]
+
 // Only `finish` ends an insertion, and nothing can get a plan ready for it without the handlers.
 claim never uses Plan.finish except [Insertion.finish]
 claim never uses Plan.complete except [Insertion.feed, Insertion.unwind_for]
@@ -190,7 +193,6 @@ fn Handlers.reverse_actions(self, stage: Stage, succeeded: Size) -> List<FailedU
 fn Handlers.run_undo(self, stage: Stage, at: Size) fails Fault {
   proved require at < @undos(stage).size
 
-  // A cancel or a deadline that interrupted an action mustn't interrupt the undos as well.
   @stages[Int(stage)].undos[at].handler.run_as_cleanup()
 }
 
@@ -358,7 +360,8 @@ fn advance(handlers: Handlers, edit plan: Plan, edit failed_undos: List<FailedUn
   halfway = run_stages(handlers, edit plan)
   if not plan.is_stopped() { return }
 
-  // A task's `stop_after_cancel` limit can stop it between two cleanups, so an unwind is just one.
+  // A cancel or a deadline that interrupted an action mustn't interrupt the undos as well. A task's
+  // `stop_after_cancel` limit can stop it between two cleanups, so an unwind is just one.
   as_cleanup(() => {
     if halfway is some(Halfway { stage, succeeded }) {
       failed_undos.append(handlers.reverse_actions(stage, succeeded))
