@@ -112,8 +112,11 @@ pub fn Handlers.on_pair(edit self, stage: Stage, take action: Action, take rever
   @stages[Int(stage)].undos.push(Undo { handler: Handler(reversal), reverses: at })
 }
 
-// Counts the actions that succeed, so that they can be reversed if the stage stops halfway.
+// Runs the stage's actions. It counts those that succeed, so that they can be reversed if the stage
+// stops halfway.
 fn Handlers.run_stage(self, stage: Stage, edit succeeded: Size) fails Fault | Canceled {
+  proved require succeeded == 0
+
   // Its actions start in order, once each, and none starts after one has failed.
   claim before Handlers.run_action(_, of, at) { of == stage and is_next_action(stage, at) }
 
@@ -121,18 +124,17 @@ fn Handlers.run_stage(self, stage: Stage, edit succeeded: Size) fails Fault | Ca
   claim fails == Handlers.run_action failed
   claim if succeeds { all_actions_succeeded(self, stage) }
   claim every Handlers.run_action failed failure { fails failure }
-  claim if fails {
-    Handlers.run_action(stage: stage) failed and first_succeeded(stage, succeeded)
-  }
+  claim if fails { Handlers.run_action(stage: stage) failed }
+
+  // The count is right either way.
+  claim first_succeeded(stage, succeeded)
 
   // No other stage's action is run, and no undo.
   claim leaves_other_stages(stage) and Handlers.run_undo never called
 
   for at in 0..@stages[Int(stage)].actions.size {
-    invariant first_succeeded(stage, at)  // So `at` is the count, if this one fails.
-
-    succeeded = at
     @run_action(stage, at)
+    succeeded += 1
   }
 }
 
@@ -143,6 +145,7 @@ fn Handlers.run_action(self, stage: Stage, at: Size) fails Fault | Canceled {
   @stages[Int(stage)].actions[at].run()
 }
 
+// Runs a completed stage's undos, reversals included.
 fn Handlers.undo_stage(self, stage: Stage) -> List<FailedUndo> {
   // Its undos run last to first, once each, and all of them run whichever fail.
   claim before Handlers.run_undo(_, of, at) {
@@ -357,7 +360,7 @@ fn advance(handlers: Handlers, edit plan: Plan, edit failed_undos: List<FailedUn
     }
   }
 
-  halfway = run_stages(handlers, edit plan)
+  halfway = take_forward_steps(handlers, edit plan)
   if not plan.is_stopped() { return }
 
   // A cancel or a deadline that interrupted an action mustn't interrupt the undos as well. A task's
@@ -367,12 +370,13 @@ fn advance(handlers: Handlers, edit plan: Plan, edit failed_undos: List<FailedUn
       failed_undos.append(handlers.reverse_actions(stage, succeeded))
     }
 
-    undo_stages(handlers, edit plan, edit failed_undos)
+    take_undo_steps(handlers, edit plan, edit failed_undos)
   })
 }
 
-// Runs the stages that are due, and returns the one that stopped halfway, if any did.
-fn run_stages(handlers: Handlers, edit plan: Plan) -> Halfway? {
+// Runs the stages that are due, reading the voltage on the way. It returns the stage that stopped
+// halfway, if any did.
+fn take_forward_steps(handlers: Handlers, edit plan: Plan) -> Halfway? {
   spec start = old plan
 
   claim before Handlers.run_stage(_, stage) { may_run(start, stage) }
@@ -414,7 +418,8 @@ fn run_stages(handlers: Handlers, edit plan: Plan) -> Halfway? {
   }
 }
 
-fn undo_stages(handlers: Handlers, edit plan: Plan, edit failed_undos: List<FailedUndo>) {
+// Undoes the stages that completed, newest first.
+fn take_undo_steps(handlers: Handlers, edit plan: Plan, edit failed_undos: List<FailedUndo>) {
   proved require plan.is_stopped()
 
   spec start = old plan
