@@ -1,6 +1,6 @@
 #!/bin/sh
 # `must finish` binds importers, but a type's own module can always take it apart. This checks that
-# hotplug.stet can't be given a way to end an insertion that leaves the card partway on.
+# hotplug.stet and its parts can't be given a way to end an insertion that leaves a card partway on.
 set -eu
 
 copy=$(mktemp -d)
@@ -55,7 +55,7 @@ refuse other-route \
 
 # That leaves plan.stet free to take a plan apart, and hotplug.stet to move one to other handlers.
 # Given a field that must be finished, a type gets an error at each place that takes it apart.
-for file in hotplug.stet plan.stet; do
+for file in insertion.stet plan.stet; do
   cp ./*.stet "$copy"
   {
     awk '{ print } /^pub unique type (Insertion|Plan) \{$/ { print "  probe: Probe? = none," }' "$file"
