@@ -24,7 +24,7 @@ fn Handlers.run_stage(self, stage: Stage, edit succeeded: Size) fails Fault | Ca
 
   for at in 0..@stages[Int(stage)].actions.size {
     @run_action(stage, at)
-    succeeded += 1
+    succeeded = at + 1
   }
 }
 
