@@ -23,7 +23,7 @@ pub unique type Insertion {
   claim @plan.is_stopped() or @failed_undos.is_empty()
 
   // No method, even one that proved.stet doesn't call, loses track of what there is to undo.
-  claim every method { tracks_stages(old @plan, @plan) }
+  claim every method { records_stages(old @plan, @plan) }
 
 // Starts an insertion with no contact made. It keeps the handlers as they are now.
 pub fn Handlers.begin(self) -> Insertion {
@@ -67,7 +67,9 @@ pub fn Insertion.feed(edit self, event: Event) uses tasks {
   }
 
   claim if @status() is :unwound {
-    every stage: Stage { is_undone(start, stage) == has_completed(start, stage) }
+    every stage: Stage {
+      is_undone_by_now(start, stage) == has_completed_by_now(start, stage)
+    }
   }
 
   // The cause is the first thing that went wrong, and a pull names the contact that broke.
@@ -80,17 +82,17 @@ pub fn Insertion.feed(edit self, event: Event) uses tasks {
   // Otherwise a stage is only held back by an open contact, its own or an earlier one.
   claim every stage: Stage {
     @status() is :unwound
-      or has_completed(start, stage)
+      or has_completed_by_now(start, stage)
       or any open: Stage { Int(open) <= Int(stage) and not @plan.is_made(open) }
   }
 
   // The card is mated as soon as every stage has completed, and not before.
   claim (@status() is :mated)
-    == (@status() is not :unwound and every stage: Stage { has_completed(start, stage) })
+    == (@status() is not :unwound and every stage: Stage { has_completed_by_now(start, stage) })
 
   // A slot's proofs build on these.
-  claim if not is_pull and not start.is_stopped() { @follows(old self) }
-  claim @keeps_report(old self)
+  claim if not is_pull and not start.is_stopped() { @records_calls_since(old self) }
+  claim @has_true_report(old self)
 
   @plan.observe(event)
   advance(@handlers, edit @plan, edit @failed_undos)
@@ -102,7 +104,7 @@ pub fn Insertion.unwind(edit self) uses tasks {
   claim before Handlers.run_action(_, _, _) { false }
   claim @plan.cause == ((old @plan).cause else :abandoned)
   claim every stage: Stage {
-    is_undone(old @plan, stage) == (old @plan).has_completed(stage)
+    is_undone_by_now(old @plan, stage) == (old @plan).has_completed(stage)
   }
 
   @unwind_for(:abandoned)
@@ -112,10 +114,10 @@ pub fn Insertion.unwind(edit self) uses tasks {
 internal fn Insertion.unwind_for(edit self, cause: Cause) uses tasks {
   claim @status() is :unwound and Handlers.run_stage never called
   claim before Handlers.run_action(_, _, _) { false }
-  claim @keeps_report(old self)
+  claim @has_true_report(old self)
   claim @plan.cause == ((old @plan).cause else cause)
   claim every stage: Stage {
-    is_undone(old @plan, stage) == (old @plan).has_completed(stage)
+    is_undone_by_now(old @plan, stage) == (old @plan).has_completed(stage)
   }
 
   @plan.stop(cause)

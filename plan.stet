@@ -167,7 +167,8 @@ spec fn Plan.is_due(self, stage: Stage) -> Bool {
   }
 }
 
-pub spec fn Plan.is_undone(self, stage: Stage) -> Bool {
+// `mark_undone` has recorded it, which by itself doesn't say that any undo was run.
+pub spec fn Plan.is_marked_undone(self, stage: Stage) -> Bool {
   @has_completed(stage) and not @is_live(stage)
 }
 

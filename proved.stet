@@ -142,7 +142,7 @@ pub fn whole_insertion(handlers: Handlers, commands: [Command]) -> Outcome {
 
   var insertion = handlers.begin()
   for command in commands {
-    invariant insertion.matches_calls(handlers)
+    invariant insertion.records_whole_life(handlers)
 
     match command {
       :feed(event) => insertion.feed(event)

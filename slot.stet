@@ -322,7 +322,7 @@ fn update_card(
   claim (hold is none) == (pulled is none and stalled is none and not start.has_had_trouble())
   claim (hold is some(:locked)) == Handlers.run_undo failed
   claim if hold is none {
-    latest_unwind == old latest_unwind and insertion.follows(start)
+    latest_unwind == old latest_unwind and insertion.records_calls_since(start)
   } else {
     hold is some(:off | :locked)
       and not insertion.has_voltage()
@@ -351,7 +351,7 @@ fn update_card(
 
   if insertion.status() is :unwound {
     prove undid_completed(start)
-    prove insertion.reports_calls()
+    prove insertion.has_true_report(start)
     end_card(handlers, edit insertion, edit hold, edit latest_unwind)
   }
 }
@@ -379,11 +379,11 @@ fn feed_made(edit insertion: Insertion, contacts: Contacts) {
   claim before Handlers.run_stage(_, stage) { is_made_up_to(stage, contacts) }
   claim before Handlers.run_action(_, stage, _) { is_made_up_to(stage, contacts) }
   claim before Handlers.read_voltage(_) { is_made_up_to(:power, contacts) }
-  claim insertion.follows(start)
+  claim insertion.records_calls_since(start)
   claim every stage: Stage { insertion.is_made(stage) == contacts.is_made(stage) }
 
   for at, stage in Stage.all {
-    invariant insertion.follows(start)
+    invariant insertion.records_calls_since(start)
     invariant every other: Stage {
       insertion.is_made(other)
         == (contacts.is_made(other) and (Int(other) < at or start.is_made(other)))

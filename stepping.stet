@@ -14,7 +14,7 @@ fn advance(handlers: Handlers, edit plan: Plan, edit failed_undos: List<FailedUn
   claim before Handlers.undo_stage(_, stage) { may_undo(start, stage) }
   claim before Handlers.run_action(_, stage, at) { may_act(handlers, start, stage, at) }
   claim before Handlers.read_voltage(_) { may_read(start) }
-  claim matches_calls(start, plan) and plan.next_step() == :wait
+  claim records_steps(start, plan) and plan.next_step() == :wait
   claim stages_match_actions(handlers) and stages_match_undos(handlers)
   claim reports_failed_undos(old failed_undos, failed_undos) and has_true_cause(start, plan)
   claim Handlers.run_stage failed or Handlers.undo_stage called or failed_undos == old failed_undos
@@ -51,12 +51,12 @@ fn take_forward_steps(handlers: Handlers, edit plan: Plan) -> Halfway? {
   claim before Handlers.run_stage(_, stage) { may_run(start, stage) }
   claim before Handlers.run_action(_, stage, at) { may_act(handlers, start, stage, at) }
   claim before Handlers.read_voltage(_) { may_read(start) }
-  claim matches_calls(start, plan) and (plan.is_stopped() or plan.next_step() == :wait)
+  claim records_steps(start, plan) and (plan.is_stopped() or plan.next_step() == :wait)
   claim stages_match_actions(handlers) and has_true_cause(start, plan)
   claim matches_halfway(plan, result)
 
   loop {
-    invariant matches_calls(start, plan) and stages_match_actions(handlers)
+    invariant records_steps(start, plan) and stages_match_actions(handlers)
     invariant Handlers.run_stage never failed
     decreases plan.steps_left()
 
@@ -95,12 +95,12 @@ fn take_undo_steps(handlers: Handlers, edit plan: Plan, edit failed_undos: List<
 
   claim before Handlers.undo_stage(_, stage) { may_undo(start, stage) }
   claim before Handlers.run_undo(_, stage, at) { may_run_undo(handlers, start, stage, at) }
-  claim matches_calls(start, plan) and plan.next_step() == :wait and plan.cause == start.cause
+  claim records_steps(start, plan) and plan.next_step() == :wait and plan.cause == start.cause
   claim stages_match_undos(handlers) and reports_failed_undos(old failed_undos, failed_undos)
   claim Handlers.undo_stage called or failed_undos == old failed_undos
 
   while plan.next_step() is :undo(stage) {
-    invariant matches_calls(start, plan) and stages_match_undos(handlers)
+    invariant records_steps(start, plan) and stages_match_undos(handlers)
     decreases plan.steps_left()
 
     failed_undos.append(handlers.undo_stage(stage))
