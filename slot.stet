@@ -3,6 +3,8 @@
 
 pub module
 
+part card
+
 must only panic explicitly
 
 import ./contacts { Contacts, Sample }
@@ -27,22 +29,21 @@ type Restart {
 
 // It can't be copied or dropped, so it has to end with `close`.
 pub unique type Slot {
-  handlers: Handlers,
   stall_limit: Duration,
   contacts: Contacts,
-  insertion: Insertion,  // The card's. If there's no card, it's the next one's, with nothing made.
+  card: Card,
   hold: Hold? = none,
   pub readonly latest_unwind: Unwind? = none,
 } must finish
-  claim @insertion.began_with(@handlers) and @insertion.status() is not :unwound
+  claim @card.insertion.status() is not :unwound
   claim every stage: Stage {
-    @insertion.is_made(stage) == (@hold is none and @contacts.is_made(stage))
+    @card.insertion.is_made(stage) == (@hold is none and @contacts.is_made(stage))
   }
-  claim @hold is none or not @insertion.has_voltage()
+  claim @hold is none or not @card.insertion.has_voltage()
   claim if @hold is some(:restarting(restart)) { restart.matches_samples(@contacts) }
 
   claim every method {
-    identical(@handlers, old @handlers) and @stall_limit == old @stall_limit
+    identical(@card.handlers, old @card.handlers) and @stall_limit == old @stall_limit
   }
   claim every method except [poll] { identical(@contacts, old @contacts) }
 
@@ -67,10 +68,11 @@ pub unique type Slot {
 // Opens an empty slot. It keeps the handlers as they are now. Either time may be zero.
 pub fn Slot.open(handlers: Handlers, debounce: Duration, stall_limit: Duration) -> Slot {
   claim result.state() is :empty and result.latest_unwind is none
-  claim identical(result.handlers, handlers) and result.stall_limit == stall_limit
+  claim identical(result.card.handlers, handlers) and result.stall_limit == stall_limit
   claim result.contacts.debounce == debounce and result.contacts.samples.is_empty()
 
-  Slot { handlers, stall_limit, contacts: Contacts.new(debounce), insertion: handlers.begin() }
+  card = Card { handlers, insertion: handlers.begin() }
+  Slot { stall_limit, contacts: Contacts.new(debounce), card }
 }
 
 pub fn Slot.state(self) -> SlotState {
@@ -78,7 +80,7 @@ pub fn Slot.state(self) -> SlotState {
     some(:off) => :off
     some(:locked) => :locked
     some(:restarting(_)) => :restarting
-    none if @insertion.status() is :mated => :mated
+    none if @card.insertion.status() is :mated => :mated
     none => if @contacts.is_any_made() { :mating } else { :empty }
   }
 }
@@ -118,7 +120,7 @@ pub fn Slot.poll(edit self, sample: Sample) uses tasks {
     if start.is_pulled_at(stage, sample) {
       @state() is not (:mating | :mated)
         and Handlers.run_stage never called
-        and undid_completed(start.insertion)
+        and undid_completed(start.card.insertion)
         and @latest_unwind is some(unwind)
         and unwind.cause is :pulled(named)
         and start.is_pulled_at(named, sample)
@@ -128,7 +130,7 @@ pub fn Slot.poll(edit self, sample: Sample) uses tasks {
 
   // A card is unwound by a pull, a failure, a bad voltage, a cancel or a stall, and nothing else.
   claim if start.must_unwind(sample) {
-    undid_completed(start.insertion)
+    undid_completed(start.card.insertion)
       and @latest_unwind is some(unwind)
       and reports_failed_undos([], unwind.failed_undos)
       and (start.has_gone_wrong(sample)
@@ -172,16 +174,9 @@ pub fn Slot.poll(edit self, sample: Sample) uses tasks {
   prove (@hold is some(:locked)) == (start.state() is :locked)
   prove (pulled is not none and @hold is none)
     == any stage: Stage { start.is_pulled_at(stage, sample) }
-  if @hold is none {
-    update_card(
-      @handlers,
-      @contacts,
-      pulled,
-      @stall_limit,
-      edit @insertion,
-      edit @hold,
-      edit @latest_unwind,
-    )
+  if @hold is none and @card.update(@contacts, pulled, @stall_limit) is some(unwind) {
+    @hold = unwind.hold()
+    @latest_unwind = unwind
   }
 
   if @hold is some(:off) and @contacts.is_vacant() { @hold = none }
@@ -195,7 +190,8 @@ pub fn Slot.restart(edit self, off_time: Duration) uses tasks {
 
   claim before Handlers.run_action(_, _, _) { false }
   claim if start.state() is :mated {
-    @state() is :restarting | :locked and has_unwound(start.insertion, :restarted, @latest_unwind)
+    @state() is :restarting | :locked
+      and has_unwound(start.card.insertion, :restarted, @latest_unwind)
   } else {
     Handlers.run_undo never called
       and identical(self, Slot { ..start, hold: @hold })
@@ -207,10 +203,7 @@ pub fn Slot.restart(edit self, off_time: Duration) uses tasks {
     restart.off_time == off_time and restart.earlier == @contacts.samples
   }
 
-  if @state() is :mated {
-    @insertion.unwind_for(:restarted)
-    end_card(@handlers, edit @insertion, edit @hold, edit @latest_unwind)
-  }
+  if @state() is :mated { @unwind_card(:restarted) }
 
   // If an undo has just failed, the slot is locked, and stays so.
   if @hold is some(:off) and @contacts.are_all_made() {
@@ -225,7 +218,7 @@ pub fn Slot.eject(edit self) uses tasks {
 
   claim before Handlers.run_action(_, _, _) { false }
   claim if start.state() is :mating | :mated {
-    @state() is :off | :locked and has_unwound(start.insertion, :abandoned, @latest_unwind)
+    @state() is :off | :locked and has_unwound(start.card.insertion, :abandoned, @latest_unwind)
   } else if start.state() is :restarting {
     identical(self, Slot { ..start, hold: :off }) and Handlers.run_undo never called
   } else {
@@ -233,8 +226,7 @@ pub fn Slot.eject(edit self) uses tasks {
   }
 
   if @state() is :mating | :mated {
-    @insertion.unwind()
-    end_card(@handlers, edit @insertion, edit @hold, edit @latest_unwind)
+    @unwind_card(:abandoned)
   } else if @state() is :restarting {
     @hold = :off
   }
@@ -265,7 +257,7 @@ pub fn Slot.close(take self) -> (SlotState, Unwind?) uses tasks {
   claim if start.state() is :mating {
     result.0 is :off | :locked
       and (result.0 is :locked) == Handlers.run_undo failed
-      and has_unwound(start.insertion, :abandoned, result.1)
+      and has_unwound(start.card.insertion, :abandoned, result.1)
   } else {
     result.0 == (if start.state() is :restarting { SlotState.off } else { start.state() })
       and result.1 == start.latest_unwind
@@ -275,9 +267,23 @@ pub fn Slot.close(take self) -> (SlotState, Unwind?) uses tasks {
   var slot = take self
   if slot.state() is :mating | :restarting { slot.eject() }
   state = slot.state()
-  Slot { insertion, latest_unwind, .. } = take slot
+  Slot { card, latest_unwind, .. } = take slot
+  Card { insertion, .. } = take card
   _ = insertion.finish()  // It's mated or has nothing made, so there's nothing to undo.
   (state, latest_unwind)
+}
+
+fn Slot.unwind_card(edit self, cause: Cause) {
+  proved require @state() is :mating | :mated
+
+  unwind = @card.unwind(cause)
+  @hold = unwind.hold()
+  @latest_unwind = unwind
+}
+
+// Returns what holds the slot after this unwind.
+fn Unwind.hold(self) -> Hold {
+  if @failed_undos.is_empty() { :off } else { :locked }
 }
 
 // Returns what holds the slot once the contacts have taken a sample, or none if the card is due.
@@ -285,114 +291,6 @@ fn Restart.hold_after(self, contacts: Contacts) -> Hold? {
   if not contacts.are_all_made() { return :off }
   since = @since else contacts.now
   if contacts.now - since >= @off_time { none } else { :restarting(Restart { ..self, since }) }
-}
-
-// Deals with a pull, or else with the stages that are due and then a stall. The claims say all that
-// `poll` needs, which keeps its proofs short enough for an importer to find again.
-fn update_card(
-  handlers: Handlers,
-  contacts: Contacts,
-  pulled: Stage?,
-  stall_limit: Duration,
-  edit insertion: Insertion,
-  edit hold: Hold?,
-  edit latest_unwind: Unwind?,
-) {
-  proved require hold is none and insertion.began_with(handlers)
-  proved require insertion.status() is not :unwound
-  proved require if pulled is some(contact) {
-    insertion.is_made(contact)
-  } else {
-    every stage: Stage { contacts.is_made(stage) or not insertion.is_made(stage) }
-  }
-
-  spec start = old insertion
-  spec stalled = contacts.stalled_before(stall_limit)
-
-  claim before Handlers.run_action(_, _, _) { Handlers.run_undo never called }
-  claim before Handlers.run_stage(_, stage) { is_made_up_to(stage, contacts) }
-  claim before Handlers.run_action(_, stage, _) { is_made_up_to(stage, contacts) }
-  claim before Handlers.read_voltage(_) { is_made_up_to(:power, contacts) }
-
-  claim insertion.began_with(handlers) and insertion.status() is not :unwound
-  claim every stage: Stage {
-    insertion.is_made(stage) == (hold is none and contacts.is_made(stage))
-  }
-
-  claim (hold is none) == (pulled is none and stalled is none and not start.has_had_trouble())
-  claim (hold is some(:locked)) == Handlers.run_undo failed
-  claim if hold is none {
-    latest_unwind == old latest_unwind and insertion.records_calls_since(start)
-  } else {
-    hold is some(:off | :locked)
-      and not insertion.has_voltage()
-      and undid_completed(start)
-      and latest_unwind is some(unwind)
-      and reports_failed_undos([], unwind.failed_undos)
-  }
-
-  claim if pulled is some(contact) {
-    Handlers.run_stage never called and latest_unwind?.cause == :pulled(contact)
-  } else if stalled is some(contact) {
-    start.has_had_trouble() or latest_unwind?.cause == :stalled(contact)
-  }
-
-  if pulled is some(contact) {
-    insertion.feed(:broke(contact))
-    prove undid_completed(start)
-  } else {
-    feed_made(edit insertion, contacts)
-
-    // A card that has just failed keeps that cause.
-    if contacts.stalled_before(stall_limit) is some(contact) {
-      insertion.unwind_for(:stalled(contact))
-    }
-  }
-
-  if insertion.status() is :unwound {
-    prove undid_completed(start)
-    prove insertion.has_true_report(start)
-    end_card(handlers, edit insertion, edit hold, edit latest_unwind)
-  }
-}
-
-fn end_card(
-  handlers: Handlers,
-  edit insertion: Insertion,
-  edit hold: Hold?,
-  edit latest_unwind: Unwind?,
-) {
-  if replace(edit insertion, handlers.begin()).finish() is :unwound(cause, failed_undos) {
-    hold = if failed_undos.is_empty() { :off } else { :locked }
-    latest_unwind = Unwind { cause, failed_undos }
-  }
-}
-
-// Tells the insertion of each contact that's made, which runs the stages that are due.
-fn feed_made(edit insertion: Insertion, contacts: Contacts) {
-  proved require insertion.status() is not :unwound
-  proved require every stage: Stage { contacts.is_made(stage) or not insertion.is_made(stage) }
-
-  spec start = old insertion
-
-  claim before Handlers.run_action(_, _, _) { Handlers.run_undo never called }
-  claim before Handlers.run_stage(_, stage) { is_made_up_to(stage, contacts) }
-  claim before Handlers.run_action(_, stage, _) { is_made_up_to(stage, contacts) }
-  claim before Handlers.read_voltage(_) { is_made_up_to(:power, contacts) }
-  claim insertion.records_calls_since(start)
-  claim every stage: Stage { insertion.is_made(stage) == contacts.is_made(stage) }
-
-  for at, stage in Stage.all {
-    invariant insertion.records_calls_since(start)
-    invariant every other: Stage {
-      insertion.is_made(other)
-        == (contacts.is_made(other) and (Int(other) < at or start.is_made(other)))
-    }
-
-    prove Int(stage) == at
-    prove insertion.status() is :unwound or Handlers.run_undo never called
-    if contacts.is_made(stage) { insertion.feed(:made(stage)) }
-  }
 }
 
 // The claims above are written in terms of these definitions.
@@ -446,7 +344,7 @@ internal spec fn Slot.is_held_for(self, sample: Sample) -> Bool {
 }
 
 spec fn Slot.has_gone_wrong(self, sample: Sample) -> Bool {
-  @insertion.has_had_trouble() or any stage: Stage { @is_pulled_at(stage, sample) }
+  @card.insertion.has_had_trouble() or any stage: Stage { @is_pulled_at(stage, sample) }
 }
 
 spec fn Slot.must_unwind(self, sample: Sample) -> Bool {
