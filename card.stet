@@ -58,6 +58,7 @@ fn Card.update(edit self, contacts: Contacts, pulled: Stage?, stall_limit: Durat
   @unwind(:stalled(contact))
 }
 
+// Undoes what the card has done, and returns the report.
 fn Card.unwind(edit self, cause: Cause) -> Unwind {
   @insertion.unwind_for(cause)
   @end()

@@ -90,12 +90,11 @@ pub fn Slot.poll(edit self, sample: Sample) uses tasks {
   spec start = old self
   spec contacts = start.contacts.after(sample)
 
-  // No action starts while the slot is off or locked, or once an undo has failed.
-  claim before Handlers.run_action(_, _, _) {
-    start.state() is not (:off | :locked) and Handlers.run_undo never failed
-  }
+  // No action starts once an undo has failed.
+  claim before Handlers.run_action(_, _, _) { Handlers.run_undo never failed }
 
-  // Nor does one start while a restart is waiting, or in the sample that calls it off.
+  // Nor does one start while the slot is off, locked or waiting to restart, or in the sample that
+  // calls a restart off.
   claim before Handlers.run_action(_, _, _) { not start.is_held_for(sample) }
   claim if start.is_held_for(sample) {
     Handlers.run_stage never called
@@ -164,16 +163,11 @@ pub fn Slot.poll(edit self, sample: Sample) uses tasks {
 
   claim identical(@contacts, contacts)
 
+  proof sample_matches_claims(start, sample)  // This only shortens the proof.
+
   pulled = @contacts.pulled_by(sample)
   @contacts = @contacts.after(sample)
-  prove every stage: Stage { @contacts.is_made(stage) == contacts.is_made(stage) }
-  prove every stage: Stage { sample.closed[Int(stage)] or not contacts.is_made(stage) }
   if @hold is some(:restarting(restart)) { @hold = restart.hold_after(@contacts) }
-  prove (@hold is not none) == start.is_held_for(sample)
-  prove (@hold is some(:off)) == (start.state() is :off or start.is_called_off_by(sample))
-  prove (@hold is some(:locked)) == (start.state() is :locked)
-  prove (pulled is not none and @hold is none)
-    == any stage: Stage { start.is_pulled_at(stage, sample) }
   if @hold is none and @card.update(@contacts, pulled, @stall_limit) is some(unwind) {
     @hold = unwind.hold()
     @latest_unwind = unwind
@@ -273,6 +267,7 @@ pub fn Slot.close(take self) -> (SlotState, Unwind?) uses tasks {
   (state, latest_unwind)
 }
 
+// Unwinds the card, and leaves the slot off or locked.
 fn Slot.unwind_card(edit self, cause: Cause) {
   proved require @state() is :mating | :mated
 
@@ -291,6 +286,24 @@ fn Restart.hold_after(self, contacts: Contacts) -> Hold? {
   if not contacts.are_all_made() { return :off }
   since = @since else contacts.now
   if contacts.now - since >= @off_time { none } else { :restarting(Restart { ..self, since }) }
+}
+
+// Ties what `poll` works out from a sample to the terms of its claims. It's only here for an
+// importer, who has none of the saved proofs. Without it, a poll needs a much longer search.
+proof fn sample_matches_claims(slot: Slot, sample: Sample) {
+  spec contacts = slot.contacts.after(sample)
+  spec hold = if slot.hold is some(:restarting(restart)) {
+    restart.hold_after(contacts)
+  } else {
+    slot.hold
+  }
+
+  claim every stage: Stage { sample.closed[Int(stage)] or not contacts.is_made(stage) }
+  claim (hold is not none) == slot.is_held_for(sample)
+  claim (hold is some(:off)) == (slot.state() is :off or slot.is_called_off_by(sample))
+  claim (hold is some(:locked)) == (slot.state() is :locked)
+  claim (slot.contacts.pulled_by(sample) is not none and hold is none)
+    == any stage: Stage { slot.is_pulled_at(stage, sample) }
 }
 
 // The claims above are written in terms of these definitions.
