@@ -18,23 +18,32 @@ Each card in a slot is an insertion, and so is each try that a restart gives it.
 
 ## Other rules for an insertion
 - Both ends of the tolerance are allowed.
-- A repeated `:made`, or a `:broke` for a contact that isn't made, does nothing.
-- A stage with no actions completes as soon as its turn comes and its contact is made.
-- An action that returns normally has succeeded, even if a cancel or a deadline cut its wait short.
-- A cancel or a deadline only counts for the calls of `feed` or `poll` that it covers. So a deadline on one call doesn't hold up the next, and a call inside `as_cleanup` or `tasks.uncanceled` still starts actions.
-- The undos' 5 seconds count from the cancel or the deadline, and not from the first undo. Otherwise undos have no time limit.
-- An undo that keeps on trying to wait after those 5 seconds is stopped, and reported as having panicked.
+- A contact that makes early waits for the stages before it. A stage with no actions completes as soon as its turn comes and its contact is made.
+- Any contact that makes and then breaks is a pull, even if its stage hasn't run. A repeated `:made`, a `:broke` for a contact that isn't made, and any event after an unwind do nothing.
+- A handler that panics is logged, and its reason is `the work panicked`.
+- `poll`, `restart`, `eject`, `close`, `feed`, `unwind` and `finish` may wait, even if no handler does. So other tasks can run between two handlers.
 
 ## Other rules for a slot
-- A debounce time, a stall limit or an off time below zero acts as zero.
-- With a debounce time of zero, a pull that opens all five contacts leaves the slot empty at once, unless it's locked.
-- With a stall limit of zero, a card can stall in the very sample that begins it, after the stages that were due have run.
+- A debounce time, a stall limit or an off time may be zero, and one below zero acts as zero.
+- A sample deals with a pull or a restart first, then with the stages that are due, and then with a stall. A stall is only the cause if nothing else went wrong.
+- A card begins when any contact makes in an empty slot. Until then there's nothing to eject.
+- If several made contacts read open at once, the cause names the one nearest to signals. A stall names the first contact that isn't made.
 - Any contact that makes starts the stall limit again, even one that's out of order.
 - A card that's unwound before any stage has run still leaves the slot off, and counts as the latest unwind.
-- A lock ends with its slot. One that's opened afterward starts empty, and runs every action for a seated card, even one that was left on.
+- With a debounce time of zero, a pull that opens all five contacts leaves the slot empty at once, unless it's locked.
+- Only another unwind changes the latest unwind, so clearing a slot or calling a restart off keeps it.
+- `eject`, `clear` and `restart` do nothing in a state that README.md doesn't give for them. So a second restart can't lengthen the wait.
 
 ## Other rules for a restart
-- Clearing a slot that a restart locked doesn't bring that restart back, but the slot can be restarted again.
-- A restart of a slot that's already restarting does nothing, even if its off time is longer.
-- A cancel or a deadline that unwinds the restarted card uses up its one try.
+- Its unwind has the cause `the controller restarted the card`. If an undo or reversal fails in it, the slot is locked, and clearing it doesn't bring that restart back.
+- An open contact calls a restart off even in the sample at which it's due.
+- An off time ends with its restart. Once that's called off, it doesn't hold up another restart, or a card that comes in after the slot has been empty.
 - If the first sample after a restart has an earlier time than the latest so far, the off time counts from that latest time.
+
+## Other rules for cancels and deadlines
+- A card that's unwound in place of an action has the cause `the controller gave up on the card`, as one that's ejected does. That leaves its slot off, and uses up a restart's one try.
+- An action that's interrupted has succeeded if it returns normally, and is the cause if it fails. A stage with no action left to start still completes.
+- A cancel or a deadline only counts for the calls of `feed` or `poll` that it covers. So a deadline on one call doesn't hold up the next, and a call inside `as_cleanup` or `tasks.uncanceled` still starts actions.
+- The undos' 5 seconds count from the cancel or the deadline, and not from the first undo. Otherwise undos have no time limit.
+- An undo that doesn't wait, or only reaches a time limit of its own, hasn't run out of time. One that has run out, but also fails or panics by itself, keeps its own reason.
+- In a native program, an undo that keeps on trying to wait after the 5 seconds is stopped, and reported as having panicked.

@@ -2,28 +2,19 @@
 # A host's exception ends a library's call, and no package can catch it. This checks that a driver
 # that's written as README.md says gets its card unwound instead.
 set -eu
+. test/readme_block
 
 mkdir -p tmp
 folder=$(mktemp -d tmp/drivers_XXXXXX)
 trap 'rm -rf "$folder"' EXIT
 javascript=$(command -v nodejs || command -v node)
 
-# Prints the block of README.md's section on drivers that's in the given language.
-readme_block() {
-  awk -v fence="\`\`\`$1" '
-    /^#/ { in_section = $0 == "#### Drivers in a library" }
-    /^```/ { inside = in_section && $0 == fence; next }
-    inside { print; found = 1 }
-    END { if (!found) { print "README.md doesn'\''t show a driver" > "/dev/stderr"; exit 1 } }
-  ' README.md
-}
-
 cat > "$folder/controller.stet" <<'END'
 import hotplug { Fault, Handlers, Sample, Slot, Tolerance }
 import runs
 
 END
-readme_block stet >> "$folder/controller.stet"
+readme_block README.md 'Drivers in a library' stet >> "$folder/controller.stet"
 cat >> "$folder/controller.stet" <<'END'
 
 // Brings a card up and ejects it, and returns the slot's state, the cause and the failed undos.
@@ -48,7 +39,7 @@ export fn cycle() waits -> List<Text> {
 }
 END
 
-readme_block js > "$folder/host.mjs"
+readme_block README.md 'Drivers in a library' js > "$folder/host.mjs"
 cat >> "$folder/host.mjs" <<'END'
 
 import assert from "node:assert/strict";

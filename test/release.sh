@@ -2,6 +2,7 @@
 # An importer's release proves some of the package's claims again, and has none of its saved proofs.
 # This checks that a new project, which adds the package as README.md says, can be released.
 set -eu
+. test/readme_block
 
 package=$PWD
 scratch=$(mktemp -d)
@@ -25,25 +26,23 @@ expect_releases() {
   diff expected printed
 }
 
-readme_example() {
-  awk '/^```/ { if (inside) exit; inside = 1; next } inside' "$package/README.md"
-}
-
 quietly stet new "$scratch/controller" tool empty
 cd "$scratch/controller"
 quietly stet add "$package" shelf/hotplug
 echo '  may use tasks' >> package.stet
 
-cycle='limiter on
-supply on
-supply off
-limiter off'
+# The first example, which has no restart, prints just what README.md shows.
+readme_block "$package/README.md" 'Bringing a card up' stet > example
+shown=$(readme_block "$package/README.md" 'Bringing a card up' text)
+cp example src/main.stet
+stet run src/main.stet > printed
+echo "$shown" | diff - printed
+expect_releases "$shown"
 
-readme_example > src/main.stet
-expect_releases "$cycle" "$cycle" 'off' 'unwound: the signals contact broke'
-
-readme_example | grep -vF 'slot.restart(' > src/main.stet
-expect_releases "$cycle" 'off' 'unwound: the signals contact broke'
+# With README.md's restart before the pull, the card comes up and goes down once more.
+readme_block "$package/README.md" 'Restarting a card' stet > restart
+sed '/The card comes up/r restart' example > src/main.stet
+expect_releases 'limiter on' 'supply on' 'supply off' 'limiter off' "$shown"
 
 # A release only proves what its program reaches, so this one reaches everything.
 cat > src/main.stet <<'END'
