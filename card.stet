@@ -93,6 +93,7 @@ fn feed_made(edit insertion: Insertion, contacts: Contacts) {
         == (contacts.is_made(other) and (Int(other) < at or start.is_made(other)))
     }
 
+    // These tie the invariants to the terms of `feed`'s claims.
     prove Int(stage) == at
     prove insertion.status() is :unwound or Handlers.run_undo never called
     if contacts.is_made(stage) { insertion.feed(:made(stage)) }
